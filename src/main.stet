@@ -1,3 +1,4 @@
+import ./census
 import ./lore
 
 fn main() {}

@@ -1,0 +1,28 @@
+fn census_of(borrowers: [List<Habit>]) -> Census {
+  Census { borrowers: borrowers.map(held => Habits.of(habit => held.has(habit))) }
+}
+
+test "a lone eccentric is refused, until the others join in" {
+  expect census_of([[:bleat], [], []]).approvals() == [false, true, true]
+  expect census_of([[:bleat], [:bleat], []]).approvals() == [true, true, false]
+}
+
+test "one habit that didn't catch on is enough to be refused" {
+  expect census_of([[:bleat, :climb], [:bleat], [:bleat]]).approvals() == [false, true, true]
+}
+
+test "exactly half isn't a majority, and both halves are equally close" {
+  census = census_of([[:graze], []])
+  expect not census.is_required(:graze) and census.approvals() == [true, true]
+}
+
+expect census_of([]).approvals().is_empty()
+
+test "the manager agrees with someone who works out the average" (borrowers: List<Habits>) {
+  score = borrowers.map(conduct => conduct.flags[..].map(flag => if flag { 1.0 } else { 0.0 }))
+  average = List.filled_by(habits.count, i => score.sum(row => row[i]) / F64(score.size))
+  distances =
+    score.map(row => List.filled_by(habits.count, i => (row[i] - average[i]).powi(2)).sum())
+  expected = distances.map(mine => distances.all(theirs => mine <= theirs + 1e-9))
+  expect Census { borrowers }.approvals() == expected
+}
