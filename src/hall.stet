@@ -8,6 +8,7 @@ pub const depth = 2900
 pub const aisle_x = width / 2
 pub const row_count = 5
 pub const column_radius = 70
+const plant_setback = 50
 
 pub type X = Int where 0 <= it <= width
 pub type Y = Int where 0 <= it <= depth
@@ -66,7 +67,7 @@ fn row_furniture(side: Side, row: Int) -> List<Furniture> {
 
 fn row_plants(side: Side, row: Int) -> List<Point> {
   offsets = if row % 2 == 0 { [520, 1720] } else { [380, 1180] }
-  offsets.map(offset => side.point(offset, lane_y(row) + 50))
+  offsets.map(offset => side.point(offset, lane_y(row) + plant_setback))
 }
 
 pub const columns: List<Point> =
@@ -76,6 +77,12 @@ pub const furniture: List<Furniture> = for_each_row(row_furniture)
 pub const plants: List<Point> = for_each_row(row_plants)
 pub const door = Point { x: aisle_x, y: depth }
 pub const interview_spot = Point { x: aisle_x, y: 620 }
+
+// Returns the place in the lane from which a plant can be eaten.
+pub fn grazing_spot(plant: Int) -> Point {
+  pot = plants[plant]
+  Point { x: pot.x + if pot.x < aisle_x { 75 } else { -75 }, y: pot.y - plant_setback }
+}
 
 pub fn Point.squared_distance(self, other: Point) -> Int {
   (@x - other.x) * (@x - other.x) + (@y - other.y) * (@y - other.y)

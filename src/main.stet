@@ -1,4 +1,5 @@
 import ./census
+import ./goats
 import ./lore
 
 fn main() {}
