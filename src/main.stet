@@ -1,4 +1,5 @@
 import ./census
+import ./crowd
 import ./goats
 import ./lore
 

@@ -1,0 +1,189 @@
+// The applicants: how they queue, and how they act on the habits that they've picked up.
+import random
+import ./habits { Habit, Habits }
+import ./hall { Point, Side }
+import ./lore { Lore }
+
+pub const queue_length = 27
+pub const size = queue_length * 2 * hall.row_count
+
+// Applicants are numbered from 1, since the goats are borrower 0.
+pub type Number = Int where 1 <= it <= size
+
+const pace = 15
+const head_offset = 340  // How far the head of each queue is from the middle of the aisle.
+const queue_span = 1640
+const spacing = 66
+const ticks_between_calls = 130
+const longest_leap = 420
+
+pub type Members = alone(Number) | three(bottom: Number, middle: Number, top: Number)
+
+pub fn Members.list(self) -> List<Number> {
+  match self {
+    :alone(who) => [who]
+    :three(bottom, middle, top) => [bottom, middle, top]
+  }
+}
+
+// The one whose feet are on the ground.
+pub fn Members.walker(self) -> Number {
+  match self {
+    :alone(who) | :three(who, _, _) => who
+  }
+}
+
+pub type Errand = queueing | changing_queue | grazing(plant: Int)
+
+// One applicant, or three on each other's shoulders.
+pub data Party {
+  members: Members,
+  at: Point,
+  faces_left: Bool,
+  errand: Errand = :queueing,
+  route: List<Point> = [],
+  is_walking: Bool = false,
+}
+
+pub data Queue { side: Side, row: Int, parties: List<Party> }
+
+pub type Crowd { pub readonly queues: List<Queue>, rng: random.Rng }
+
+pub fn Crowd.new(take rng: random.Rng) -> Crowd {
+  var queues = List<Queue>()
+  for side in Side.all {
+    for row in 0..hall.row_count {
+      first = 1 + queues.size * queue_length
+      parties = List.filled_by(queue_length, place => Party {
+        members: :alone(first + place),
+        at: side.point(head_offset + place * queue_span / queue_length, hall.queue_y(row)),
+        faces_left: side is :right,
+      })
+
+      queues.push(Queue { side, row, parties })
+    }
+  }
+
+  // The queues have been going nowhere for some time when the goats arrive.
+  var crowd = Crowd { queues, rng }
+  for tick in -400..0 { _ = crowd.advance(tick, Lore.new(), hall.door) }
+  crowd
+}
+
+// Moves everyone on by one tick. Returns who took a bite of which plant.
+pub fn Crowd.advance(edit self, tick: Int, known: Lore, goats_at: Point) -> List<(Number, Int)> {
+  var bites = List<(Number, Int)>()
+  for number in 0..@queues.size {
+    if (tick + 47 * number) % ticks_between_calls == 0 { @call_next(number) }
+    edit queue = @queues[number]
+    if @rng.chance(0.15) { queue.form_three(known) }
+    queue.send_to_graze(known, edit @rng)
+    queue.shuffle_along(known, goats_at, edit bites)
+  }
+
+  bites
+}
+
+// Sends the head of a queue to a teller, who directs them to the end of another queue.
+fn Crowd.call_next(edit self, number: Int) {
+  Queue { side, row, parties } = @queues[number]
+  if parties.first()?.errand != :queueing { return }
+  var party = @queues[number].parties.remove(0)
+  next_row = (row + 2) % hall.row_count
+  aisle = 150 + @rng.below(70)
+  window = 700 + 330 * @rng.below(4)
+  corridor = 2040 + @rng.below(80)
+  party.errand = :changing_queue
+  party.route = [
+    side.point(aisle, hall.queue_y(row)),
+    side.point(aisle + 60, 470),
+    side.point(window, 270),
+    side.point(corridor, 400),
+    side.point(corridor, hall.queue_y(next_row)),
+  ]
+
+  @queues[number - row + next_row].parties.push(party)
+}
+
+// Puts two applicants on the shoulders of a third, if three near each other all think it's
+// required.
+fn Queue.form_three(edit self, known: Lore) {
+  var willing = List<(Int, Number)>()
+  for place, party in @parties {
+    if party.members is :alone(who) and party.errand is :queueing and known.knows(who, :stack) {
+      willing.push((place, who))
+    }
+  }
+
+  for i in 2..willing.size {
+    (front, bottom, back) = (willing[i - 2], willing[i - 1], willing[i])
+    base = @parties[bottom.0].at
+    if [front, back].all(rider => @parties[rider.0].at.distance(base) <= longest_leap) {
+      @parties[bottom.0].members = :three(bottom.1, front.1, back.1)
+      _ = @parties.remove(back.0)
+      _ = @parties.remove(front.0)
+      return
+    }
+  }
+}
+
+// Now and then, someone who believes in grazing leaves their place for a plant nearby.
+fn Queue.send_to_graze(edit self, known: Lore, edit rng: random.Rng) {
+  if @parties.is_empty() or not rng.chance(0.3) { return }
+  lane = hall.lane_y(@row)
+  edit party = @parties[rng.below(@parties.size)]
+  if party.errand is not :queueing or not known.knows(party.members.walker(), :graze) { return }
+  for plant in 0..hall.plants.size {
+    spot = hall.grazing_spot(plant)
+    if spot.y == lane and spot.distance(party.at) < 480 {
+      party.errand = :grazing(plant)
+      party.route = [spot]
+    }
+  }
+}
+
+fn Queue.shuffle_along(edit self, known: Lore, goats_at: Point, edit bites: List<(Number, Int)>) {
+  (side, row) = (@side, @row)
+  people = @parties.sum(party => party.members.list().size)
+  var ahead = 0
+  for edit party in @parties {
+    // An overfull queue squeezes up, so that it always fits in its row.
+    offset = head_offset + min(ahead * spacing, ahead * queue_span / people)
+    ahead += party.members.list().size
+    goal = party.route.first()
+      else party.place(side.point(offset, hall.queue_y(row)), row, known, goats_at)
+    party.walk(goal, side)
+    if party.route.first() != party.at { continue }
+
+    _ = party.route.remove(0)
+    if party.errand is :grazing(plant) { bites.push((party.members.walker(), plant)) }
+    if party.route.is_empty() { party.errand = :queueing }
+  }
+}
+
+// Returns where to stand for a place in the queue: on the furniture behind it if that's thought
+// proper, and otherwise on the floor, at a respectful distance from the raincoat.
+fn Party.place(self, in_line: Point, row: Int, known: Lore, goats_at: Point) -> Point {
+  perch = Point { ..in_line, y: hall.furniture_y(row) }
+  if known.knows(@members.walker(), :climb) and perch.height() > 0 { return perch }
+  if in_line.distance(goats_at) >= 110 { return in_line }
+  Point { ..in_line, x: in_line.x + if in_line.x < goats_at.x { -70 } else { 70 } }
+}
+
+fn Party.walk(edit self, goal: Point, side: Side) {
+  // A step up in the queue is taken facing forward, and a real walk facing the way that it goes.
+  @faces_left = if (goal.x - @at.x).abs() > spacing {
+    goal.x < @at.x
+  } else if @errand is :queueing {
+    side is :right
+  } else {
+    @faces_left
+  }
+
+  @is_walking = @at != goal
+  if @is_walking {
+    @at = @at.step(goal, if @members is :alone(_) { pace } else { pace * 2 / 3 })
+  }
+}
+
+pub fn Crowd.parties(self) -> List<Party> { @queues.flat_map(queue => queue.parties) }
