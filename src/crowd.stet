@@ -11,10 +11,10 @@ pub const size = queue_length * 2 * hall.row_count
 pub type Number = Int where 1 <= it <= size
 
 const pace = 15
-const head_offset = 340  // How far the head of each queue is from the middle of the aisle.
-const queue_span = 1640
+const head_offset = 255  // How far the head of each queue is from the middle of the aisle.
+const queue_span = 1720
 const spacing = 66
-const ticks_between_calls = 130
+const ticks_between_calls = 170
 const longest_leap = 420
 
 pub type Members = alone(Number) | three(bottom: Number, middle: Number, top: Number)
@@ -89,20 +89,22 @@ fn Crowd.call_next(edit self, number: Int) {
   Queue { side, row, parties } = @queues[number]
   if parties.first()?.errand != :queueing { return }
   var party = @queues[number].parties.remove(0)
-  next_row = (row + 2) % hall.row_count
-  aisle = 150 + @rng.below(70)
+  next = (number + 7) % @queues.size
+  (next_side, next_row) = (@queues[next].side, @queues[next].row)
+  aisle = 90 + @rng.below(80)
   window = 700 + 330 * @rng.below(4)
   corridor = 2040 + @rng.below(80)
   party.errand = :changing_queue
   party.route = [
     side.point(aisle, hall.queue_y(row)),
-    side.point(aisle + 60, 470),
-    side.point(window, 270),
-    side.point(corridor, 400),
-    side.point(corridor, hall.queue_y(next_row)),
+    side.point(aisle, 500),
+    next_side.point(400, 420),
+    next_side.point(window, 270),
+    next_side.point(corridor, 400),
+    next_side.point(corridor, hall.queue_y(next_row)),
   ]
 
-  @queues[number - row + next_row].parties.push(party)
+  @queues[next].parties.push(party)
 }
 
 // Puts two applicants on the shoulders of a third, if three near each other all think it's

@@ -47,6 +47,6 @@ test "nobody is lost or doubled, and only believers climb, graze or stack" {
 test "the head of a queue ends up in another one" {
   var crowd = Crowd.new(random.new(1))
   head = crowd.queues[0].parties[0].members
-  for tick in 0..600 { _ = crowd.advance(tick, Lore.new(), hall.door) }
-  expect crowd.queues[2].parties.any(party => party.members == head and party.errand is :queueing)
+  for tick in 0..700 { _ = crowd.advance(tick, Lore.new(), hall.door) }
+  expect crowd.queues[7].parties.any(party => party.members == head and party.errand is :queueing)
 }

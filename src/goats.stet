@@ -34,15 +34,15 @@ fn draw_composure(edit rng: random.Rng) -> [Int; habits.count] {
   var composure = [0; habits.count]
   composure[Int(Habit.eat_form)] = rng.between(36, 48)
   composure[Int(Habit.graze)] = rng.between(150, 190)
-  composure[Int(Habit.stack)] = rng.between(600, 720)
+  composure[Int(Habit.stack)] = rng.between(600, 690)
 
   var others: List<Habit> = [:stare, :flap, :bleat, :butt]
   rng.shuffle(edit others)
-  others.insert(rng.between(1, 3), :climb)
+  others.insert(rng.between(1, 2), :climb)
   for turn, habit in others { composure[Int(habit)] = 240 + 70 * turn + rng.below(40) }
 
   // On some days one goat holds out so long that the bank has little time to catch up.
-  if rng.chance(0.45) { composure[Int(others[4])] = rng.between(700, 880) }
+  if rng.chance(0.4) { composure[Int(others[4])] = rng.between(800, 925) }
 
   composure
 }
@@ -102,7 +102,10 @@ fn Goats.arrive(edit self, tick: Int) {
   var cravings = List<Int>()
   for number, plant in hall.plants {
     staleness = 5000 * @visited.count(each => each == number)
-    cravings.push(@rng.below(1800) - @at.distance(plant) - staleness)
+    is_over_furniture =
+      hall.grazing_spot(number).y != @at.y and (plant.x < hall.aisle_x) == (@at.x < hall.aisle_x)
+    adventure = if is_over_furniture and @is_tempted(:climb, tick) { 2500 } else { 0 }
+    cravings.push(@rng.below(1800) + adventure - @at.distance(plant) - staleness)
   }
 
   chosen = cravings.find_min_by(craving => -craving) else panic("the hall has no plants")

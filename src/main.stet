@@ -1,6 +1,3 @@
-import ./census
-import ./crowd
-import ./goats
-import ./lore
+import ./day
 
 fn main() {}
