@@ -1,0 +1,43 @@
+const black = rgb(0)
+
+// How many pixels' worth of black there is.
+fn Canvas.inked(self) -> F64 { F64(@pixels.sum(byte => 255 - Int(byte))) / (255 * 3) }
+
+test "a PPM has its header, and then the rows from the top" {
+  var canvas = Canvas.new(2, 2, 1)
+  canvas.rectangle((1, 0), (1, 1), rgb(0x010203))
+  expect canvas.ppm() == concat(["P6\n2 2\n255\n", [255, 255, 255, 1, 2, 3], [255; 6]])
+}
+
+test "a triangle inks just its area" (corners: [(u8, u8); 3]) {
+  points = corners[..].map(((x, y)) => (F64(x) / 8, F64(y) / 8))
+  [a, b, c] = points else panic("a triangle has three corners")
+  area = ((b.0 - a.0) * (c.1 - a.1) - (b.1 - a.1) * (c.0 - a.0)).abs() / 2
+  var canvas = Canvas.new(32, 32, 1)
+  canvas.fill(points, black)
+  expect canvas.inked().is_near(area, 0.3)
+}
+
+test "a shape that runs off the canvas is cut off, and not squashed" (corners: [(i8, i8); 3]) {
+  points = corners[..].map(((x, y)) => (F64(x) / 4, F64(y) / 4))
+  var small = Canvas.new(8, 8, 1), large = Canvas.new(80, 80, 1)
+  small.fill(points, black)
+  large.place(Placement { at: (36, 36) }, (edit pen) => pen.fill(points, black))
+  for x in 0..8 {
+    for y in 0..8 {
+      expect (Int(small.pixels[3 * (8 * y + x)]) - large.pixels[3 * (80 * (y + 36) + x + 36)]).abs()
+        <= 1
+    }
+  }
+}
+
+test "a mirrored drawing is flipped, and a clipped one stays in its box" {
+  var canvas = Canvas.new(10, 10, 1)
+  canvas.place(Placement { at: (5, 0), is_mirrored: true }, (edit pen) => {
+    pen.rectangle((1, 0), (1, 1), black)
+  })
+
+  expect canvas.color_at((3.5, 0.5)) == black and canvas.inked() == 1
+  canvas.clipped((0, 5), (1.5, 6.5), (edit pen) => pen.oval((5, 5), (50, 50), black))
+  expect canvas.inked() == 5
+}
