@@ -92,7 +92,7 @@ fn Crowd.call_next(edit self, number: Int) {
   next = (number + 7) % @queues.size
   (next_side, next_row) = (@queues[next].side, @queues[next].row)
   aisle = 90 + @rng.below(80)
-  window = 700 + 330 * @rng.below(4)
+  window = 700 + 400 * @rng.below(4)
   corridor = 2040 + @rng.below(80)
   party.errand = :changing_queue
   party.route = [

@@ -1,17 +1,85 @@
 import cli
-import ./clock
+import io
+import parallel
+import ./card
+import ./clock { Tick }
 import ./day { Day }
 import ./minutes
 
-// Three goats in a raincoat apply for a mortgage. Prints the minutes of their day.
+type Stride = Int where it >= 1, "must be at least 1"
+type Width = Int where 16 <= it <= 7680
+
+// Three goats in a raincoat apply for a mortgage. Saves their day as PPM frames, and prints its
+// minutes. A day runs from tick 0 to tick 1120.
 data Options {
-  seed: u64 = 3,  // which day to play
+  seed: u64 = 3,        // which day to play
+  out: cli.File?,       // the folder for the frames (default: frames)
+  stride: Stride = 10,  // ticks from one frame to the next
+  tick: Tick?,          // stop at this tick, and save only its frame
+  width: Width = 1600,  // the width of a frame in pixels
+  no_frames: Bool,      // only print the minutes
 }
 
-Options is cli.Cli
+Options is cli.Cli { out as "--out FOLDER", stride as "--every N" }
+
+// How many frames are drawn side by side, and so held in memory at once.
+const batch_size = 8
+
+// Returns the ticks that get a frame. A film always has both the opening and the end.
+fn ticks_to_draw(stride: Stride) -> List<Int> {
+  List.filled_by((clock.last - 1) / stride + 1, i => i * stride) + [clock.last]
+}
+
+fn frame_path(folder: Path, number: Int) -> Path { "{folder}/frame-{number.zero_pad(4)}.ppm" }
+
+// Removes the end of an earlier, longer film, which would otherwise play on after this one.
+fn remove_frames_from(folder: Path, first: Int) {
+  var number = first
+  while io.exists(frame_path(folder, number)) {
+    io.remove(frame_path(folder, number), durable: false)
+    number += 1
+  }
+}
+
+fn save_still(options: Options, folder: Path, tick: Tick) {
+  picture = card.frame(card.blank(options.width), Day.until(options.seed, tick))
+  io.save("{folder}/tick-{tick.zero_pad(4)}.ppm", picture.ppm(), durable: false)
+}
+
+fn save_film(options: Options, folder: Path) {
+  blank = card.blank(options.width)
+  var day = Day.new(options.seed), saved = 0
+  for batch in ticks_to_draw(options.stride).chunks(batch_size) {
+    moments = batch.map(tick => {
+      while day.tick < tick { day.advance() }
+      copy day
+    })
+
+    for picture in parallel.map(moments, moment => card.frame(blank, moment).ppm()) {
+      io.save(frame_path(folder, saved), picture, durable: false)
+      saved += 1
+    }
+  }
+
+  remove_frames_from(folder, saved)
+}
+
+fn save_pictures(options: Options) {
+  folder: Path = options.out?.path() else "frames"
+  io.make_folders(folder)
+  if options.tick is some(tick) {
+    save_still(options, folder, tick)
+  } else {
+    save_film(options, folder)
+  }
+}
 
 fn main() -> u8 {
   options = cli.read<Options>("borrowers") catch e { return cli.report(e) }
-  Console.print(minutes.report(Day.until(options.seed, clock.last)).trim_end())
+  if not options.no_frames {
+    save_pictures(options) catch e { return io.report(1, "borrowers: {e}") }
+  }
+
+  Console.print(minutes.report(Day.until(options.seed, options.tick else clock.last)).trim_end())
   0
 }

@@ -1,0 +1,36 @@
+// One whole frame: the safety card, with the hall in the middle of it.
+import ./canvas { Canvas }
+import ./day { Day }
+import ./ink
+import ./lettering
+import ./scenery
+import ./stage
+
+// The card is laid out at this size, whatever the size of the picture.
+const layout_width = 1920
+const layout_height = 1080
+
+// Draws the parts that are the same in every frame.
+pub fn blank(width: Size) -> Canvas {
+  var pen = Canvas.new(
+    width,
+    (width * layout_height).ceil_div(layout_width),
+    F64(width) / F64(layout_width),
+  )
+  pen.rectangle((0, 0), (F64(layout_width), 2 * F64(layout_height)), ink.cream)
+  pen.rectangle((0, 0), (F64(layout_width), 70), ink.navy)
+  lettering.write(edit pen, "Correct Procedure for Borrowers", (960, 51), 32, ink.white, :center)
+  lettering.write(edit pen, "Please study this card", (20, 42), 13, ink.sky)
+  lettering.write(edit pen, "Do not eat this card", (1900, 42), 13, ink.sky, :right)
+
+  (left, top) = scenery.top_left
+  (right, bottom) = scenery.bottom_right
+  pen.rectangle((left - 3, top - 3), (right - left + 6, bottom - top + 6), ink.navy, 4)
+  pen.clipped(scenery.top_left, scenery.bottom_right, (edit view) => scenery.draw(edit view))
+  pen
+}
+
+pub fn frame(take pen: Canvas, day: Day) -> Canvas {
+  pen.clipped(scenery.top_left, scenery.bottom_right, (edit view) => stage.draw(edit view, day))
+  pen
+}

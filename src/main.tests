@@ -1,0 +1,55 @@
+import server/scenarios { read_file_bytes, run_command, write_file }
+
+fn with_tool(scene: fn()) { scenarios.run(main, autostart: false, scene) }
+
+test "a film has the opening and the end, however far apart its frames are" {
+  expect ticks_to_draw(500) == [0, 500, 1000, 1120]
+  expect ticks_to_draw(560) == [0, 560, 1120]
+  expect ticks_to_draw(Int.max_value()) == [0, 1120]
+  expect ticks_to_draw(1).size == 1121
+}
+
+test "a film's frame is the same as the still of its tick" with scenarios {
+  with_tool(() => {
+    expect run_command("--width 160 --every 500").exit_code == 0
+    expect run_command("--width 160 --tick 500 --out stills").exit_code == 0
+    frame = read_file_bytes("frames/frame-0001.ppm") else panic("the frame is missing")
+    expect frame.starts_with("P6\n160 90\n255\n") and frame.size == 14 + 160 * 90 * 3
+    expect read_file_bytes("stills/tick-0500.ppm") == frame
+    expect read_file_bytes("frames/frame-0002.ppm") != frame
+  })
+}
+
+test "a shorter film replaces a longer one, and leaves other files alone" with scenarios {
+  with_tool(() => {
+    expect run_command("--width 16 --every 300").exit_code == 0
+    write_file("frames/notes.txt", "mine")
+    expect run_command("--width 16 --every 2000").exit_code == 0
+    expect read_file_bytes("frames/frame-0001.ppm") is not none
+    for number in 2..5 {
+      expect read_file_bytes("frames/frame-000{number}.ppm") is none
+    }
+
+    expect read_file_bytes("frames/notes.txt") is not none
+  })
+}
+
+test "the minutes can be had without any frames" with scenarios {
+  with_tool(() => {
+    expect run_command("--no-frames").stdout.contains("17:00  APPROVED")
+    expect run_command("--no-frames --seed 11").stdout.contains("17:00  REFUSED")
+    expect read_file_bytes("frames/frame-0000.ppm") is none
+  })
+}
+
+test "bad options and a folder that can't be made are reported" with scenarios {
+  with_tool(() => {
+    for options in ["--every 0", "--width 15", "--width 7681", "--tick 1121", "--seed goat"] {
+      expect run_command(options).exit_code == 2
+    }
+
+    write_file("taken", "a file")
+    outcome = run_command("--width 16 --out taken")
+    expect outcome.exit_code == 1 and outcome.stderr.starts_with("borrowers: ")
+  })
+}
