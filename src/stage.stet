@@ -1,15 +1,23 @@
 // Everything in the hall that changes or can be walked behind, drawn from the back to the front.
-import ./canvas { Canvas }
+import ./canvas { Canvas, Placement }
 import ./clock
+import ./crowd { Party }
 import ./day { Day }
+import ./figures { Pose }
 import ./hall { Furniture, Point }
+import ./ink
+import ./lore
 import ./props
+import ./raincoat
 import ./scenery { standing_at }
 
-type Thing = furniture(Furniture) | column(Point) | plant(Int)
+// The goats are drawn a little larger than life, so that they can be found.
+const goats_scale = 1.25
+
+type Thing = furniture(Furniture) | column(Point) | plant(Int) | party(Party) | goats
 
 // Returns each thing with its distance from the back wall.
-fn things() -> List<(Int, Thing)> {
+fn things(day: Day) -> List<(Int, Thing)> {
   var all = List<(Int, Thing)>()
 
   // Furniture counts from its back edge, so that it's drawn before whoever stands on it.
@@ -19,12 +27,14 @@ fn things() -> List<(Int, Thing)> {
 
   for column in hall.columns { all.push((column.y, :column(column))) }
   for number, plant in hall.plants { all.push((plant.y, :plant(number))) }
+  for party in day.crowd.parties() { all.push((party.at.y, :party(party))) }
+  all.push((day.goats.at.y + 1, :goats))
   all
 }
 
 pub fn draw(edit pen: Canvas, day: Day) {
   scenery.clock(edit pen, clock.minutes_since_midnight(day.tick))
-  for (_, thing) in things().sorted_by(((depth, _)) => depth) {
+  for (_, thing) in things(day).sorted_by(((depth, _)) => depth) {
     match thing {
       :furniture(item) => pen.place(standing_at(item.center), (edit foot) => {
         props.furniture(edit foot, item.piece, F64(item.half_length))
@@ -33,6 +43,63 @@ pub fn draw(edit pen: Canvas, day: Day) {
       :plant(number) => pen.place(standing_at(hall.plants[number]), (edit foot) => {
         props.plant(edit foot, day.plant_bites[number])
       })
+      :party(party) => draw_party(edit pen, day, party)
+      :goats => draw_goats(edit pen, day)
     }
   }
+}
+
+// Returns where to draw someone who stands here, on the furniture if there is any.
+fn footing(at: Point) -> Placement {
+  Placement { ..standing_at(at), at: scenery.above(at, F64(at.height())) }
+}
+
+fn shadow(edit pen: Canvas, radius: F64) {
+  pen.oval((0, 0), (radius, radius * 0.35), ink.navy.faded(0.16))
+}
+
+fn draw_party(edit pen: Canvas, day: Day, party: Party) {
+  pen.place(footing(party.at), (edit foot) => {
+    shadow(edit foot, 30)
+    members = party.members.list()
+    for level, who in reverse members {
+      pose = Pose {
+        doing: day.looks[who].doing,
+        stance: if level > 0 { :riding } else if party.is_walking { :walking } else { :standing },
+        beat: F64(day.tick + 3 * who),
+        bites: day.manner(who).bites,
+        is_steady: members.size > 1,
+        is_nervous: day.census.borrowers[who].size() == 0,
+      }
+
+      seat = Placement { at: (0, -figures.storey * F64(level)), is_mirrored: party.faces_left }
+      foot.place(seat, (edit hips) => figures.applicant(edit hips, figures.outfit(who), pose))
+    }
+
+    if members.any(who => day.looks[who].doing.has(:bleat)) {
+      mouth = Placement { at: (0, -172 - figures.storey * F64(members.size - 1)) }
+      foot.place(mouth, (edit air) => figures.bubble(edit air, "Maa"))
+    }
+  })
+}
+
+fn draw_goats(edit pen: Canvas, day: Day) {
+  pose = Pose {
+    doing: day.looks[lore.goats].doing,
+    stance: if day.goats.route.is_empty() { :standing } else { :walking },
+    beat: F64(day.tick),
+    bites: day.goats.bites,
+  }
+
+  pen.place(footing(day.goats.at), (edit foot) => {
+    shadow(edit foot, 70)
+    foot.place(
+      Placement { is_mirrored: day.goats.faces_left, scale: goats_scale },
+      (edit hooves) => raincoat.draw(edit hooves, pose),
+    )
+    if pose.doing.has(:bleat) {
+      mouth = Placement { at: (0, -raincoat.height * goats_scale), scale: 2 }
+      foot.place(mouth, (edit air) => figures.bubble(edit air, "Maa"))
+    }
+  })
 }
