@@ -129,15 +129,18 @@ fn Queue.form_three(edit self, known: Lore) {
   }
 }
 
-// Now and then, someone who believes in grazing leaves their place for a plant nearby.
+// Now and then, someone who believes in grazing leaves their place for a plant nearby. They take
+// turns, and a three is too stately to go at all.
 fn Queue.send_to_graze(edit self, known: Lore, edit rng: random.Rng) {
-  if @parties.is_empty() or not rng.chance(0.3) { return }
+  if @parties.is_empty() or not rng.chance(0.22) { return }
   lane = hall.lane_y(@row)
+  errands = @parties.map(other => other.errand)
   edit party = @parties[rng.below(@parties.size)]
-  if party.errand is not :queueing or not known.knows(party.members.walker(), :graze) { return }
+  :alone(who) = party.members else return
+  if party.errand is not :queueing or not known.knows(who, :graze) { return }
   for plant in 0..hall.plants.size {
     spot = hall.grazing_spot(plant)
-    if spot.y == lane and spot.distance(party.at) < 480 {
+    if spot.y == lane and spot.distance(party.at) < 420 and not errands.has(:grazing(plant)) {
       party.errand = :grazing(plant)
       party.route = [spot]
     }

@@ -8,7 +8,7 @@ pub type Nerve = Int where 0 <= it <= 30
 
 // A convert shows off a new habit for this many ticks, and looks less smug as they pass.
 const zeal_ticks = 60
-const sprig_ticks = 90
+const sprig_ticks = 110
 
 // It takes this many ticks to work up the courage to try a new gesture.
 const hesitation = 20
@@ -68,7 +68,7 @@ pub fn Manner.confidence(self, tick: Int, held: Habits, doing: Habits) -> Int {
   claim result < goats.confidence
 
   gesture = if @act is none { 0 } else { 15 }
-  sprig = if doing.has(:graze) { 35 } else { 0 }
+  sprig = if doing.has(:graze) { 50 } else { 0 }
   stature = (if doing.has(:climb) { 60 } else { 0 }) + (if doing.has(:stack) { 50 } else { 0 })
   @nerve + 4 * held.size() + gesture + sprig + stature + @zeal(tick)
 }
