@@ -1,4 +1,5 @@
 // Everything in the hall that changes or can be walked behind, drawn from the back to the front.
+import ./annotations
 import ./canvas { Canvas, Placement }
 import ./clock
 import ./crowd { Party }
@@ -34,6 +35,7 @@ fn things(day: Day) -> List<(Int, Thing)> {
 
 pub fn draw(edit pen: Canvas, day: Day) {
   scenery.clock(edit pen, clock.minutes_since_midnight(day.tick))
+  annotations.draw_on_floor(edit pen, day)
   for (_, thing) in things(day).sorted_by(((depth, _)) => depth) {
     match thing {
       :furniture(item) => pen.place(standing_at(item.center), (edit foot) => {
@@ -47,6 +49,8 @@ pub fn draw(edit pen: Canvas, day: Day) {
       :goats => draw_goats(edit pen, day)
     }
   }
+
+  annotations.draw_in_air(edit pen, day)
 }
 
 // Returns where to draw someone who stands here, on the furniture if there is any.

@@ -1,0 +1,80 @@
+// The red marks that explain the scene: who has just copied whom, and where the goats are going.
+import math { tau }
+import ./canvas { Canvas }
+import ./day { Day }
+import ./ink
+import ./lore { Sighting }
+import ./scenery { above, standing_at }
+
+// For how many ticks a convert is marked with an arrow, and with a stain on the floor.
+const arrow_ticks = 8
+const stain_ticks = 45
+
+data Conversion { who: Int, age: Int, sighting: Sighting }
+
+fn recent_conversions(day: Day, ticks: Int) -> List<Conversion> {
+  day.lore.origins.filter_map(((who, _), origin) => {
+    age = day.tick - origin.tick
+    if age >= ticks { return none }
+    Conversion { who, age, sighting: try origin.sighting }
+  })
+}
+
+// Draws the marks that go under everyone's feet. The stains add up to a ripple across the hall.
+pub fn draw_on_floor(edit pen: Canvas, day: Day) {
+  for conversion in recent_conversions(day, stain_ticks) {
+    freshness = 1 - F64(conversion.age) / F64(stain_ticks)
+    pen.place(standing_at(day.looks[conversion.who].at), (edit floor) => {
+      floor.oval((0, 0), (85, 62), ink.red.faded(0.24 * freshness))
+    })
+  }
+
+  pen.place(standing_at(day.goats.at), (edit floor) => {
+    floor.oval((0, 0), (125, 62), ink.white.faded(0.8))
+    floor.line(floor.arc((0, 0), (125, 62), 0, tau), 14, ink.red)
+  })
+}
+
+pub fn draw_in_air(edit pen: Canvas, day: Day) {
+  for conversion in recent_conversions(day, arrow_ticks) {
+    (from, to) =
+      (above(conversion.sighting.teacher_at, 175), above(conversion.sighting.learner_at, 180))
+    middle = canvas.between(from, to, 0.5)
+    ink.arrow(edit pen, from, (middle.0, middle.1 - 12 - (to.0 - from.0).abs() / 4), to, 4.2)
+  }
+
+  if day.goats.route.first() is some(goal) and day.goats.at.distance(goal) > 260 {
+    (from, to) = (above(day.goats.at, 0), above(goal, 0))
+    length = (to.0 - from.0).hypot(to.1 - from.1)
+
+    // An arrow that points up the hall has to start farther off, to be clear of the raincoat.
+    start = if to.1 < from.1 - 2 * (to.0 - from.0).abs() { 120.0 } else { 40.0 }
+    if length > start + 30 {
+      ink.straight_arrow(
+        edit pen,
+        canvas.between(from, to, start / length),
+        canvas.between(from, to, min((start + 70) / length, 1)),
+        12,
+      )
+    }
+  }
+
+  if day.goats.act is :stare and day.goats.victim is some(victim) {
+    (from, to) = (above(day.goats.at, 300 + F64(day.goats.at.height())), above(victim, 150))
+    for dash in 1..7 {
+      pen.line(
+        [canvas.between(from, to, F64(dash) / 7), canvas.between(from, to, (F64(dash) + 0.4) / 7)],
+        3,
+        ink.red,
+      )
+    }
+  }
+}
+
+test "the arrows are those of the latest glances, and there are none before the first" {
+  expect recent_conversions(Day.until(3, 30), stain_ticks).is_empty()
+  day = Day.until(3, 100)
+  recent = recent_conversions(day, arrow_ticks)
+  earlier = Day.until(3, 100 - arrow_ticks)
+  expect 0 < recent.size == day.census.believers(:eat_form) - earlier.census.believers(:eat_form)
+}
