@@ -3,6 +3,7 @@ import ./canvas { Canvas }
 import ./day { Day }
 import ./ink
 import ./lettering
+import ./panels
 import ./scenery
 import ./stage
 
@@ -32,5 +33,6 @@ pub fn blank(width: Size) -> Canvas {
 
 pub fn frame(take pen: Canvas, day: Day) -> Canvas {
   pen.clipped(scenery.top_left, scenery.bottom_right, (edit view) => stage.draw(edit view, day))
+  panels.draw(edit pen, day)
   pen
 }
