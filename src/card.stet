@@ -1,6 +1,7 @@
 // One whole frame: the safety card, with the hall in the middle of it.
 import ./canvas { Canvas }
 import ./day { Day }
+import ./footer
 import ./ink
 import ./lettering
 import ./panels
@@ -34,5 +35,6 @@ pub fn blank(width: Size) -> Canvas {
 pub fn frame(take pen: Canvas, day: Day) -> Canvas {
   pen.clipped(scenery.top_left, scenery.bottom_right, (edit view) => stage.draw(edit view, day))
   panels.draw(edit pen, day)
+  footer.draw(edit pen, day)
   pen
 }
