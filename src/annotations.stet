@@ -29,6 +29,7 @@ pub fn draw_on_floor(edit pen: Canvas, day: Day) {
     })
   }
 
+  if day.verdict() == true { return }
   pen.place(standing_at(day.goats.at), (edit floor) => {
     floor.oval((0, 0), (125, 62), ink.white.faded(0.8))
     floor.line(floor.arc((0, 0), (125, 62), 0, tau), 14, ink.red)
@@ -43,7 +44,9 @@ pub fn draw_in_air(edit pen: Canvas, day: Day) {
     ink.arrow(edit pen, from, (middle.0, middle.1 - 12 - (to.0 - from.0).abs() / 4), to, 4.2)
   }
 
-  if day.goats.route.first() is some(goal) and day.goats.at.distance(goal) > 260 {
+  if day.verdict() is none
+      and day.goats.route.first() is some(goal)
+      and day.goats.at.distance(goal) > 260 {
     (from, to) = (above(day.goats.at, 0), above(goal, 0))
     length = (to.0 - from.0).hypot(to.1 - from.1)
 

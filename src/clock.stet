@@ -1,7 +1,7 @@
 // The bank's day, in ticks of half a minute from nine o'clock.
 
 pub const summons = 780  // The goats are called to the manager's desk.
-pub const closing = 960  // The manager decides, and nobody learns anything more.
+pub const closing = 960  // The manager decides, and after that nobody learns anything.
 pub const last = 1120    // The closing ceremony is over.
 
 pub type Tick = Int where 0 <= it <= last

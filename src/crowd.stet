@@ -1,5 +1,6 @@
 // The applicants: how they queue, and how they act on the habits that they've picked up.
 import random
+import ./clock
 import ./habits { Habit, Habits }
 import ./hall { Point, Side }
 import ./lore { Lore }
@@ -15,6 +16,7 @@ const head_offset = 255  // How far the head of each queue is from the middle of
 const queue_span = 1720
 const spacing = 66
 const ticks_between_calls = 170
+const last_call = clock.closing - 110  // This leaves the aisle clear for the ceremony.
 const longest_leap = 420
 
 pub type Members = alone(Number) | three(bottom: Number, middle: Number, top: Number)
@@ -74,7 +76,7 @@ pub fn Crowd.new(take rng: random.Rng) -> Crowd {
 pub fn Crowd.advance(edit self, tick: Int, known: Lore, goats_at: Point) -> List<(Number, Int)> {
   var bites = List<(Number, Int)>()
   for number in 0..@queues.size {
-    if (tick + 47 * number) % ticks_between_calls == 0 { @call_next(number) }
+    if tick < last_call and (tick + 47 * number) % ticks_between_calls == 0 { @call_next(number) }
     edit queue = @queues[number]
     if @rng.chance(0.15) { queue.form_three(known) }
     queue.send_to_graze(known, edit @rng)
@@ -154,9 +156,12 @@ fn Queue.shuffle_along(edit self, known: Lore, goats_at: Point, edit bites: List
   for edit party in @parties {
     // An overfull queue squeezes up, so that it always fits in its row.
     offset = head_offset + min(ahead * spacing, ahead * queue_span / people)
+
+    // In every other row a three stands at the back of its space, so as not to hide the one behind.
+    stagger = if party.members is :three(..) and row % 2 == 1 { 3 * spacing / 2 } else { 0 }
     ahead += party.members.list().size
     goal = party.route.first()
-      else party.place(side.point(offset, hall.queue_y(row)), row, known, goats_at)
+      else party.place(side.point(offset + stagger, hall.queue_y(row)), row, known, goats_at)
     party.walk(goal, side)
     if party.route.first() != party.at { continue }
 

@@ -72,11 +72,11 @@ pub fn Day.advance(edit self) {
   require @tick < clock.last
 
   @tick += 1
-  if @tick < clock.closing { @move() }
+  @move()
   for i, edit each in @manners { each.advance(@tick, @census.borrowers[i + 1], edit @rng) }
 
   @looks = @appearances()
-  if @tick < clock.closing { @spread_habits() }
+  if @tick <= clock.closing { @spread_habits() }
   if @tick == clock.closing { @approvals = @census.approvals() }
 }
 
@@ -85,6 +85,8 @@ fn Day.move(edit self) {
     @manners[who - 1].take_sprig(@tick)
     @plant_bites[plant] += 1
   }
+
+  if @verdict() is some(is_approved) { return @goats.take_leave(@tick, is_approved) }
 
   applicants = @crowd.parties().map(party => party.at)
   if @goats.advance(@tick, applicants) is some(plant) { @plant_bites[plant] += 2 }

@@ -55,7 +55,7 @@ test "all day, every habit is first done by a goat and then seen by each of its 
     before = copy day.census.borrowers
     day.advance()
     audit(before, day)
-    if day.tick >= clock.closing { expect day.census.borrowers == before }
+    if day.tick > clock.closing { expect day.census.borrowers == before }
   }
 }
 

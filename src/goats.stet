@@ -76,6 +76,19 @@ pub fn Goats.advance(edit self, tick: Int, applicants: [Point]) -> Int? {
   none
 }
 
+// Moves the goats on by one tick of the closing ceremony. Whatever paper they've been handed, they
+// eat it on the way.
+pub fn Goats.take_leave(edit self, tick: Int, is_approved: Bool) {
+  @end_act()
+  if tick < clock.closing + 22 { return }
+
+  goal = if is_approved { hall.house_spot } else { hall.exit_spot }
+  @route = if @at == goal { [] } else { [goal] }
+  @act = :eat_form
+  if tick % 12 == 0 { @bites += 1 }
+  @walk()
+}
+
 fn Goats.end_act(edit self) {
   if @act is :graze { @plant = none }
   @act = none

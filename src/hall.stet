@@ -77,6 +77,8 @@ pub const furniture: List<Furniture> = for_each_row(row_furniture)
 pub const plants: List<Point> = for_each_row(row_plants)
 pub const door = Point { x: aisle_x, y: depth }
 pub const interview_spot = Point { x: aisle_x, y: 620 }
+pub const house_spot = Point { x: aisle_x, y: 1750 }
+pub const exit_spot = Point { x: aisle_x, y: 2820 }
 
 // Returns the place in the lane from which a plant can be eaten.
 pub fn grazing_spot(plant: Int) -> Point {

@@ -38,6 +38,7 @@ pub fn entries(day: Day) -> List<Entry> {
 
   if day.approvals is some(approvals) {
     all.push(Entry { tick: clock.closing, text: decision(approvals) })
+    all.append(closing_remarks(approvals[lore.goats]).filter(entry => entry.tick <= day.tick))
   }
 
   all.sorted_by(entry => entry.tick)
@@ -48,8 +49,21 @@ fn decision(approvals: [Bool]) -> Text {
   if approvals[lore.goats] {
     "APPROVED: the gentleman, and {people} no less normal."
   } else {
-    "REFUSED: the gentleman. The manager prefers {people} more normal."
+    "REFUSED: the gentleman. The manager approves {people} instead."
   }
+}
+
+fn closing_remarks(is_approved: Bool) -> List<Entry> {
+  farewell = if is_approved {
+    "The gentleman takes possession of the property, and eats the mortgage."
+  } else {
+    "Floor lighting guides the gentleman to the exit. The procedure remains in force."
+  }
+
+  [
+    Entry { tick: clock.closing + 50, text: "Secure your own key before helping others." },
+    Entry { tick: clock.closing + 100, text: farewell },
+  ]
 }
 
 // Says how far a habit has got, and gives the longest chain of glances that carried it.

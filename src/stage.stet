@@ -1,6 +1,7 @@
 // Everything in the hall that changes or can be walked behind, drawn from the back to the front.
 import ./annotations
 import ./canvas { Canvas, Placement }
+import ./ceremony
 import ./clock
 import ./crowd { Party }
 import ./day { Day }
@@ -15,7 +16,7 @@ import ./scenery { standing_at }
 // The goats are drawn a little larger than life, so that they can be found.
 const goats_scale = 1.25
 
-type Thing = furniture(Furniture) | column(Point) | plant(Int) | party(Party) | goats
+type Thing = furniture(Furniture) | column(Point) | plant(Int) | party(Party) | goats | house
 
 // Returns each thing with its distance from the back wall.
 fn things(day: Day) -> List<(Int, Thing)> {
@@ -30,11 +31,14 @@ fn things(day: Day) -> List<(Int, Thing)> {
   for number, plant in hall.plants { all.push((plant.y, :plant(number))) }
   for party in day.crowd.parties() { all.push((party.at.y, :party(party))) }
   all.push((day.goats.at.y + 1, :goats))
+  all.push((hall.house_spot.y + 2, :house))
   all
 }
 
 pub fn draw(edit pen: Canvas, day: Day) {
   scenery.clock(edit pen, clock.minutes_since_midnight(day.tick))
+  ceremony.manager(edit pen, day)
+  ceremony.draw_on_floor(edit pen, day)
   annotations.draw_on_floor(edit pen, day)
   for (_, thing) in things(day).sorted_by(((depth, _)) => depth) {
     match thing {
@@ -47,10 +51,12 @@ pub fn draw(edit pen: Canvas, day: Day) {
       })
       :party(party) => draw_party(edit pen, day, party)
       :goats => draw_goats(edit pen, day)
+      :house => ceremony.house(edit pen, day)
     }
   }
 
   annotations.draw_in_air(edit pen, day)
+  ceremony.stamp(edit pen, day)
 }
 
 // Returns where to draw someone who stands here, on the furniture if there is any.
@@ -80,6 +86,7 @@ fn draw_party(edit pen: Canvas, day: Day, party: Party) {
       foot.place(seat, (edit hips) => figures.applicant(edit hips, figures.outfit(who), pose))
     }
 
+    ceremony.keys(edit foot, day, party)
     if members.any(who => day.looks[who].doing.has(:bleat)) {
       mouth = Placement { at: (0, -172 - figures.storey * F64(members.size - 1)) }
       foot.place(mouth, (edit air) => figures.bubble(edit air, "Maa"))
@@ -97,10 +104,22 @@ fn draw_goats(edit pen: Canvas, day: Day) {
 
   pen.place(footing(day.goats.at), (edit foot) => {
     shadow(edit foot, 70)
-    foot.place(
-      Placement { is_mirrored: day.goats.faces_left, scale: goats_scale },
-      (edit hooves) => raincoat.draw(edit hooves, pose),
-    )
+    body = Placement {
+      at: (0, -ceremony.goats_height(day)),
+      is_mirrored: day.goats.faces_left,
+      scale: goats_scale,
+    }
+
+    foot.place(body, (edit hooves) => {
+      raincoat.draw(edit hooves, pose)
+      if ceremony.has_plant_been_taken(day) {
+        hooves.place(
+          Placement { at: (-62, -80), scale: 0.8, turn: -0.3 },
+          (edit sleeve) => props.plant(edit sleeve, 0),
+        )
+      }
+    })
+
     if pose.doing.has(:bleat) {
       mouth = Placement { at: (0, -raincoat.height * goats_scale), scale: 2 }
       foot.place(mouth, (edit air) => figures.bubble(edit air, "Maa"))
