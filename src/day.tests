@@ -76,3 +76,6 @@ test "a seed always gives the same day, and another seed doesn't" {
   expect Day.until(5, 200).looks == Day.until(5, 200).looks
   expect Day.until(5, 200).looks != Day.until(6, 200).looks
 }
+
+// On these days they once stopped to butt so many applicants that they missed their interview.
+expect Day.until(each(284, 415, 2279), clock.closing).goats.at == hall.interview_spot

@@ -69,9 +69,9 @@ pub fn Goats.advance(edit self, tick: Int, applicants: [Point]) -> Int? {
   if @route.is_empty() and tick < clock.summons { @arrive(tick) }
   if @act is none and tick >= @act_ends + 4 { @give_in(tick, applicants) }
 
-  // The bottom goat likes to savor the view from the furniture.
-  is_dawdling = @at.height() > 0 and tick % 6 != 0 and tick < clock.summons
-  if @act is not :butt and not is_dawdling { @walk() }
+  // Until they're sent for, they stop to butt, and to savor the view from the furniture.
+  is_dawdling = @act is :butt or (@at.height() > 0 and tick % 6 != 0)
+  if tick >= clock.summons or not is_dawdling { @walk() }
 
   none
 }

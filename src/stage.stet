@@ -30,8 +30,11 @@ fn things(day: Day) -> List<(Int, Thing)> {
   for column in hall.columns { all.push((column.y, :column(column))) }
   for number, plant in hall.plants { all.push((plant.y, :plant(number))) }
   for party in day.crowd.parties() { all.push((party.at.y, :party(party))) }
-  all.push((day.goats.at.y + 1, :goats))
-  all.push((hall.house_spot.y + 2, :house))
+
+  // The goats are drawn in front of anyone who's on the same piece of furniture.
+  goats_lead = hall.furniture_half_depth + 1
+  all.push((day.goats.at.y + goats_lead, :goats))
+  all.push((hall.house_spot.y + goats_lead + 1, :house))
   all
 }
 
