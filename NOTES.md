@@ -15,3 +15,15 @@
 5. Each panel shows what most of the hall believes at that moment.
 6. Nobody gets lost in the crowd, and people only ever stack in threes.
 7. The same seed always gives the same day.
+
+## Other rules
+- A glance carries 5.2 m in any direction. The ten columns block it. People, plants and furniture don't.
+- Nobody gives up a habit, so a panel that has changed stays changed.
+- The blue panels show what people do for want of any idea. Those aren't habits, and don't spread.
+- A borrower's behaviour is the set of habits that they've taken up, and not what they happen to be
+  doing at five o'clock. The distance from average is Euclidean, with every habit weighed alike.
+- The form is always the goats' first mistake. The seed decides when the others come, and on a few
+  days one never does.
+- Nobody learns anything after the manager has decided.
+- A three stands on the furniture if the one at the bottom believes in it.
+- A frame is 16:9, and from 16 to 7,680 pixels wide. A film always has the first tick and the last.
