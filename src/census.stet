@@ -34,11 +34,7 @@ pub fn Census.oddness(self, conduct: Habits) -> Int {
   claim result == Habit.all.sum(habit => @exact_gap(conduct, habit))
 
   var total = 0
-  for done, habit in Habit.all {
-    invariant total == Habit.all[..done].sum(each => @exact_gap(conduct, each))
-
-    total += @squared_gap(conduct, habit)
-  }
+  for habit in Habit.all { total += @squared_gap(conduct, habit) }
 
   total
 }

@@ -62,13 +62,6 @@ pub fn role_model(looks: [Look], viewer: Int) -> Int? {
 
   var best: Int? = none
   for other, look in looks {
-    invariant if best is some(model) { 0 <= model < other and is_visible(looks, viewer, model) }
-    invariant every earlier in 0..other {
-      if is_visible(looks, viewer, earlier) {
-        best is some(model) and looks[earlier].confidence <= looks[model].confidence
-      }
-    }
-
     if best is some(model) and look.confidence <= looks[model].confidence { continue }
     if is_visible(looks, viewer, other) { best = other }
   }

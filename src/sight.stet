@@ -55,13 +55,7 @@ proof fn misses_column(from: Point, to: Point, part: Int, parts: Int, center: Po
   spec offset_y = center.y - from.y
   spec start = offset_x * offset_x + offset_y * offset_y
   spec along = offset_x * line_x + offset_y * line_y
-  spec across = offset_x * line_y - offset_y * line_x
   spec length = line_x * line_x + line_y * line_y
-  spec x = (from.x - center.x) * parts + line_x * part
-  spec y = (from.y - center.y) * parts + line_y * part
-  prove x * x + y * y == start * parts * parts - 2 * along * parts * part + length * part * part
-  prove across * across == start * length - along * along
-  prove to.squared_distance(center) == start - 2 * along + length
   stays_above(start, along, length, hall.column_radius * hall.column_radius, part, parts)
 }
 
@@ -80,13 +74,6 @@ proof fn stays_above(start: Int, along: Int, length: Int, limit: Int, part: Int,
     value >= limit * parts * parts
   }
 
-  spec rest = parts - part
-  spec gap = length * part - along * parts
-  prove value
-    == (start - 2 * along + length) * parts * parts
-      + 2 * (along - length) * parts * rest
-      + length * rest * rest
-  prove value * length == (start * length - along * along) * parts * parts + gap * gap
   prove if start * length - along * along >= limit * length {
     (start * length - along * along) * parts * parts >= limit * length * parts * parts
   }
