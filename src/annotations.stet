@@ -38,8 +38,11 @@ pub fn draw_on_floor(edit pen: Canvas, day: Day) {
 
 pub fn draw_in_air(edit pen: Canvas, day: Day) {
   for conversion in recent_conversions(day, arrow_ticks) {
-    (from, to) =
-      (above(conversion.sighting.teacher_at, 175), above(conversion.sighting.learner_at, 180))
+    seen = conversion.sighting
+    (source, to) = (above(seen.teacher_at, 175), above(seen.learner_at, 180))
+
+    // An arrow from the goats starts a little way off, so as not to hide what they're doing.
+    from = canvas.between(source, to, if seen.teacher == lore.goats { 0.35 } else { 0.0 })
     middle = canvas.between(from, to, 0.5)
     ink.arrow(edit pen, from, (middle.0, middle.1 - 12 - (to.0 - from.0).abs() / 4), to, 4.2)
   }
