@@ -21,6 +21,22 @@ pub type Lore { pub readonly origins: Map<(Int, Habit), Origin> = Map() }
   // Nobody has a habit that the goats don't.
   claim every key, _ in @origins { @origins.has((goats, key.1)) }
 
+  // The goats copy nobody, and had each habit before anyone else did.
+  claim every key, origin in @origins {
+    if key.0 == goats {
+      origin.sighting is none
+    } else {
+      @origins.get((goats, key.1)) is some(deed) and deed.tick < origin.tick
+    }
+  }
+
+  // Nobody gives up a habit, and the record of when and where they got it is never rewritten.
+  claim every method { keeps(old self, self) }
+
+pub spec fn keeps(earlier: Lore, later: Lore) -> Bool {
+  every key, origin in earlier.origins { later.origins.get(key) == origin }
+}
+
 spec fn is_explained(
   origins: Map<(Int, Habit), Origin>,
   who: Int,
@@ -56,7 +72,9 @@ pub fn role_model(looks: [Look], viewer: Int) -> Int? {
   claim if result is some(model) { 0 <= model < looks.size and is_visible(looks, viewer, model) }
   claim every other in 0..looks.size {
     if is_visible(looks, viewer, other) {
-      result is some(model) and looks[other].confidence <= looks[model].confidence
+      result is some(model)
+        and looks[other].confidence <= looks[model].confidence
+        and (looks[other].confidence < looks[model].confidence or model <= other)
     }
   }
 
@@ -75,9 +93,12 @@ fn is_visible(looks: [Look], viewer: Int, other: Int) -> Bool {
 
 // Records a habit as the goats' own, if they're doing it for the first time.
 pub fn Lore.notice_goats(edit self, looks: [Look], habit: Habit, tick: Int) {
-  claim every key, _ in @origins {
-    (old @origins).has(key) or (key == (goats, habit) and looks[goats].doing.has(habit))
+  claim every key, origin in @origins {
+    (old @origins).get(key) == origin
+      or (key == (goats, habit) and origin.tick == tick and looks[goats].doing.has(habit))
   }
+
+  claim @knows(goats, habit) == ((old self).knows(goats, habit) or looks[goats].doing.has(habit))
 
   if looks[goats].doing.has(habit) and not @knows(goats, habit) {
     @origins[(goats, habit)] = Origin { tick, sighting: none }
@@ -91,11 +112,19 @@ pub fn Lore.glance(edit self, looks: [Look], learner: Int, habit: Habit, tick: I
   claim every key, origin in @origins {
     (old @origins).get(key) == origin
       or (key == (learner, habit)
+        and origin.tick == tick
         and origin.sighting is some(seen)
         and role_model(looks, learner) == seen.teacher
         and looks[seen.teacher].doing.has(habit)
         and seen.teacher_at == looks[seen.teacher].at
         and seen.learner_at == looks[learner].at)
+  }
+
+  // A glance always works, unless the role model has only just learned the habit themselves.
+  claim if role_model(looks, learner) is some(model) and looks[model].doing.has(habit) {
+    if (old self).origin(model, habit) is some(theirs) and theirs.tick < tick {
+      @knows(learner, habit)
+    }
   }
 
   if @knows(learner, habit) { return }

@@ -43,3 +43,23 @@ test "nothing is learned from behind a column" {
   lore.glance(looks, 1, :bleat, 1)
   expect not lore.knows(1, :bleat)
 }
+
+test "doing or seeing a habit again changes nothing, and nor does picking up another" {
+  var lore = Lore.new()
+  bleating = [look(0, 99, :bleat), look(400, 5)]
+  lore.notice_goats(bleating, :bleat, 3)
+  lore.glance(bleating, 1, :bleat, 4)
+
+  for habit in [Habit.bleat, :flap] {
+    later = [look(100, 99, habit), look(300, 5)]
+    lore.notice_goats(later, habit, 8)
+    lore.glance(later, 1, habit, 9)
+  }
+
+  sighting = Sighting { teacher: goats, teacher_at: bleating[0].at, learner_at: bleating[1].at }
+  expect lore.origin(goats, :bleat) == Origin { tick: 3, sighting: none }
+  expect lore.origin(1, :bleat) == Origin { tick: 4, sighting }
+  expect lore.habits_of(1).list() == [:flap, :bleat]
+}
+
+expect role_model([look(0, 1), look(100, 7), look(200, 7)], 0) == 1
