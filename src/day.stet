@@ -24,6 +24,15 @@ pub type Day {
   appeal: [F64; habits.count],  // The chance per tick that an onlooker is open to each habit.
   rng: random.Rng,
 }
+  // The census is a copy of the lore that's quick to count, and the two never disagree.
+  claim @census.borrowers.size == crowd.size + 1
+  claim every key, _ in @lore.origins { 0 <= key.0 <= crowd.size }
+  claim every who, held in @census.borrowers {
+    every habit: Habit { held.has(habit) == @lore.knows(who, habit) }
+  }
+
+  // A step has been amended exactly when most of the hall has its habit.
+  claim every habit: Habit { @amended.has(habit) == @census.is_required(habit) }
 
 // Habits that stay on show for a long time need less of a chance to catch on.
 table base_appeal(habit: Habit) -> F64 {
@@ -116,23 +125,31 @@ fn Day.appearance(self, who: crowd.Number, party: crowd.Party) -> Look {
 
 fn Day.spread_habits(edit self) {
   for habit in Habit.all {
-    @lore.notice_goats(@looks, habit, @tick)
+    @learn(lore.goats, habit)
     if not @lore.knows(lore.goats, habit) { continue }
 
-    @census.borrowers[lore.goats].flags[Int(habit)] = true
     for who in 1..=crowd.size {
       if not @census.borrowers[who].has(habit) and @rng.chance(@appeal[Int(habit)]) {
-        @glance(who, habit)
+        @learn(who, habit)
       }
     }
-
-    if @census.is_required(habit) { _ = @amended.get_or_insert(habit, @tick) }
   }
 }
 
-fn Day.glance(edit self, who: crowd.Number, habit: Habit) {
-  @lore.glance(@looks, who, habit, @tick)
+// Gives a borrower a chance to pick up a habit: the goats by doing it, and an applicant by a
+// glance. This is the only place where the lore, the census and the amendments change.
+fn Day.learn(edit self, who: Int, habit: Habit) {
+  require 0 <= who <= crowd.size
+
+  if @census.borrowers[who].has(habit) { return }
+  if who == lore.goats {
+    @lore.notice_goats(@looks, habit, @tick)
+  } else {
+    @lore.glance(@looks, who, habit, @tick)
+  }
+
   if not @lore.knows(who, habit) { return }
   @census.borrowers[who].flags[Int(habit)] = true
-  @manners[who - 1].learn(habit, @tick)
+  if @census.is_required(habit) { _ = @amended.get_or_insert(habit, @tick) }
+  if who != lore.goats { @manners[who - 1].learn(habit, @tick) }
 }
