@@ -34,6 +34,10 @@ pub type Day {
   // A step has been amended exactly when most of the hall has its habit.
   claim every habit: Habit { @amended.has(habit) == @census.is_required(habit) }
 
+  // The manager decides at closing time and not before, from the census as it stands.
+  claim (@approvals is not none) == (@tick >= clock.closing)
+  claim if @approvals is some(approved) { approved == @census.approvals() }
+
 // Habits that stay on show for a long time need less of a chance to catch on.
 table base_appeal(habit: Habit) -> F64 {
   :eat_form                          => 0.07
@@ -61,7 +65,7 @@ pub fn Day.new(seed: u64) -> Day {
     rng,
   }
 
-  day.looks = day.appearances()
+  day.looks = day.appearances(0)
   day
 }
 
@@ -80,57 +84,120 @@ pub fn Day.verdict(self) -> Bool? { @approvals.map(approved => approved[lore.goa
 pub fn Day.advance(edit self) {
   require @tick < clock.last
 
-  @tick += 1
-  @move()
-  for i, edit each in @manners { each.advance(@tick, @census.borrowers[i + 1], edit @rng) }
+  claim @tick == old @tick + 1
+  claim lore.keeps(old @lore, @lore)
+  claim are_witnessed(old @lore, @lore, @looks, @tick)
 
-  @looks = @appearances()
-  if @tick <= clock.closing { @spread_habits() }
-  if @tick == clock.closing { @approvals = @census.approvals() }
+  // Until the manager decides, none of the goats' deeds is missed. After that, nothing changes.
+  claim if @tick <= clock.closing {
+    every habit: Habit {
+      if @looks[lore.goats].doing.has(habit) { @lore.knows(lore.goats, habit) }
+    }
+  } else {
+    identical(@lore, old @lore) and @approvals == old @approvals
+  }
+
+  // An amendment bears the time at which it was made, and keeps it.
+  claim are_dated(old @amended, @amended, @tick)
+
+  // The clock moves last, since Day's claims have to hold whenever a helper is called.
+  tick = @tick + 1
+  @move(tick)
+  for i, edit each in @manners { each.advance(tick, @census.borrowers[i + 1], edit @rng) }
+
+  @looks = @appearances(tick)
+  if tick <= clock.closing { @spread_habits(tick) }
+  if tick == clock.closing { @approvals = @census.approvals() }
+  @tick = tick
 }
 
-fn Day.move(edit self) {
-  for (who, plant) in @crowd.advance(@tick, @lore, @goats.at) {
-    @manners[who - 1].take_sprig(@tick)
+// Whether every new habit was picked up at this tick, by the goats as they did it, or by an
+// applicant as the most confident borrower in their sight did it.
+spec fn are_witnessed(earlier: Lore, later: Lore, looks: [Look], tick: Int) -> Bool {
+  every key, origin in later.origins {
+    earlier.origins.get(key) == origin
+      or (origin.tick == tick and is_witnessed(looks, key.0, key.1, origin.sighting))
+  }
+}
+
+spec fn is_witnessed(looks: [Look], who: Int, habit: Habit, sighting: lore.Sighting?) -> Bool {
+  if not (0 <= who < looks.size) { return false }
+  seen = sighting else return who == lore.goats and looks[who].doing.has(habit)
+  lore.is_role_model(looks, who, seen.teacher)
+    and looks[seen.teacher].doing.has(habit)
+    and seen.teacher_at == looks[seen.teacher].at
+    and seen.learner_at == looks[who].at
+}
+
+spec fn are_dated(earlier: Map<Habit, Int>, later: Map<Habit, Int>, tick: Int) -> Bool {
+  every habit: Habit {
+    later.get(habit) == earlier.get(habit) or (not earlier.has(habit) and later.get(habit) == tick)
+  }
+}
+
+fn Day.move(edit self, tick: Int) {
+  for (who, plant) in @crowd.advance(tick, @lore, @goats.at) {
+    @manners[who - 1].take_sprig(tick)
     @plant_bites[plant] += 1
   }
 
-  if @verdict() is some(is_approved) { return @goats.take_leave(@tick, is_approved) }
+  if @verdict() is some(is_approved) { return @goats.take_leave(tick, is_approved) }
 
   applicants = @crowd.parties().map(party => party.at)
-  if @goats.advance(@tick, applicants) is some(plant) { @plant_bites[plant] += 2 }
+  if @goats.advance(tick, applicants) is some(plant) { @plant_bites[plant] += 2 }
 }
 
-fn Day.appearances(self) -> List<Look> {
+fn Day.appearances(self, tick: Int) -> List<Look> {
+  claim result.size == crowd.size + 1
+
   raincoat = Look { at: @goats.at, confidence: goats.confidence, doing: @goats.doing() }
   var looks = List.filled(crowd.size + 1, raincoat)
   for party in @crowd.parties() {
-    for who in party.members.list() { looks[who] = @appearance(who, party) }
+    for who in party.members.list() { looks[who] = @appearance(who, party, tick) }
   }
 
   looks
 }
 
-fn Day.appearance(self, who: crowd.Number, party: crowd.Party) -> Look {
+fn Day.appearance(self, who: crowd.Number, party: crowd.Party, tick: Int) -> Look {
   own = @manner(who)
   doing = Habits.of(habit => match habit {
-    :graze => own.has_sprig(@tick)
+    :graze => own.has_sprig(tick)
     :climb => who == party.members.walker() and party.at.height() > 0
     :stack => party.members is :three(..)
     :eat_form | :stare | :flap | :bleat | :butt => own.act == habit
   })
 
-  Look { at: party.at, confidence: own.confidence(@tick, @census.borrowers[who], doing), doing }
+  Look { at: party.at, confidence: own.confidence(tick, @census.borrowers[who], doing), doing }
 }
 
-fn Day.spread_habits(edit self) {
-  for habit in Habit.all {
-    @learn(lore.goats, habit)
+fn Day.spread_habits(edit self, tick: Int) {
+  proved require @approvals is none and @looks.size == crowd.size + 1
+
+  claim lore.keeps(old @lore, @lore)
+  claim are_witnessed(old @lore, @lore, @looks, tick)
+  claim are_dated(old @amended, @amended, tick)
+  claim every habit: Habit {
+    if @looks[lore.goats].doing.has(habit) { @lore.knows(lore.goats, habit) }
+  }
+
+  for done, habit in Habit.all {
+    invariant are_dated(old @amended, @amended, tick)
+    invariant every past in Habit.all[..done] {
+      if @looks[lore.goats].doing.has(past) { @lore.knows(lore.goats, past) }
+    }
+
+    @learn(lore.goats, habit, tick)
     if not @lore.knows(lore.goats, habit) { continue }
 
-    for who in 1..=crowd.size {
+    for who in 1..crowd.size + 1 {
+      invariant are_dated(old @amended, @amended, tick)
+      invariant every past in Habit.all[..done + 1] {
+        if @looks[lore.goats].doing.has(past) { @lore.knows(lore.goats, past) }
+      }
+
       if not @census.borrowers[who].has(habit) and @rng.chance(@appeal[Int(habit)]) {
-        @learn(who, habit)
+        @learn(who, habit, tick)
       }
     }
   }
@@ -138,18 +205,24 @@ fn Day.spread_habits(edit self) {
 
 // Gives a borrower a chance to pick up a habit: the goats by doing it, and an applicant by a
 // glance. This is the only place where the lore, the census and the amendments change.
-fn Day.learn(edit self, who: Int, habit: Habit) {
+fn Day.learn(edit self, who: Int, habit: Habit, tick: Int) {
   require 0 <= who <= crowd.size
+  proved require @approvals is none and @looks.size == crowd.size + 1
+
+  claim lore.keeps(old @lore, @lore)
+  claim are_witnessed(old @lore, @lore, @looks, tick)
+  claim are_dated(old @amended, @amended, tick)
+  claim if who == lore.goats and @looks[who].doing.has(habit) { @lore.knows(who, habit) }
 
   if @census.borrowers[who].has(habit) { return }
   if who == lore.goats {
-    @lore.notice_goats(@looks, habit, @tick)
+    @lore.notice_goats(@looks, habit, tick)
   } else {
-    @lore.glance(@looks, who, habit, @tick)
+    @lore.glance(@looks, who, habit, tick)
   }
 
   if not @lore.knows(who, habit) { return }
   @census.borrowers[who].flags[Int(habit)] = true
-  if @census.is_required(habit) { _ = @amended.get_or_insert(habit, @tick) }
-  if who != lore.goats { @manners[who - 1].learn(habit, @tick) }
+  if @census.is_required(habit) { _ = @amended.get_or_insert(habit, tick) }
+  if who != lore.goats { @manners[who - 1].learn(habit, tick) }
 }

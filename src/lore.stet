@@ -87,6 +87,19 @@ pub fn role_model(looks: [Look], viewer: Int) -> Int? {
   best
 }
 
+// Whether the viewer can see this borrower, and can't see anyone more confident.
+pub spec fn is_role_model(looks: [Look], viewer: Int, model: Int) -> Bool {
+  0 <= viewer < looks.size
+    and 0 <= model < looks.size
+    and model != viewer
+    and sight.can_see(looks[viewer].at, looks[model].at)
+    and every other, look in looks {
+      if other != viewer and sight.can_see(looks[viewer].at, look.at) {
+        look.confidence <= looks[model].confidence
+      }
+    }
+}
+
 fn is_visible(looks: [Look], viewer: Int, other: Int) -> Bool {
   other != viewer and sight.can_see(looks[viewer].at, looks[other].at)
 }
@@ -115,6 +128,7 @@ pub fn Lore.glance(edit self, looks: [Look], learner: Int, habit: Habit, tick: I
         and origin.tick == tick
         and origin.sighting is some(seen)
         and role_model(looks, learner) == seen.teacher
+        and is_role_model(looks, learner, seen.teacher)
         and looks[seen.teacher].doing.has(habit)
         and seen.teacher_at == looks[seen.teacher].at
         and seen.learner_at == looks[learner].at)
