@@ -1,17 +1,22 @@
 import ./hall { Point }
 
-// Walks along the line in small steps, without the sight module's geometry.
-fn is_clear_line(from: Point, to: Point) -> Bool {
+// Walks along the line in small steps, without the sight module's geometry. Says whether it's in
+// range, and every step is at least `clearance` from the middle of every column.
+fn is_clear_line(from: Point, to: Point, clearance: F64 = 69.999) -> Bool {
   (dx, dy) = (F64(to.x - from.x), F64(to.y - from.y))
+  if dx.hypot(dy) > 520.0 { return false }
   for column in hall.columns.filter(column => column.distance(from) < 600) {
     for step in 0..=100 {
       (x, y) = (F64(from.x) + dx * F64(step) / 100.0, F64(from.y) + dy * F64(step) / 100.0)
-      if (x - F64(column.x)).hypot(y - F64(column.y)) < 69.999 { return false }
+      if (x - F64(column.x)).hypot(y - F64(column.y)) < clearance { return false }
     }
   }
 
-  dx.hypot(dy) <= 520.0
+  true
 }
+
+// Between two steps, a line can come half a millimetre closer to a column than either of them does.
+fn is_plainly_in_sight(from: Point, to: Point) -> Bool { is_clear_line(from, to, 70.05) }
 
 fn Day.places(self) -> Map<Int, Point> {
   var places = Map.of_pairs([(lore.goats, @goats.at)])
@@ -40,22 +45,69 @@ fn audit(before: [Habits], day: Day) {
 
       teacher = day.lore.origin(who, habit)?.sighting?.teacher else panic("a habit from nowhere")
       expect day.looks[teacher].doing.has(habit) and is_clear_line(places[who], places[teacher])
+      for other, rival in day.looks {
+        if other != who and rival.confidence > day.looks[teacher].confidence {
+          expect not is_plainly_in_sight(places[who], places[other])
+        }
+      }
     }
   }
+
+  audit_deeds(day)
 
   for habit in Habit.all {
     expect day.amended.has(habit) == (day.census.borrowers.count(held => held.has(habit)) >= 136)
   }
 }
 
+const gestures: [Habit; 5] = [:eat_form, :stare, :flap, :bleat, :butt]
+
+// Checks that what borrowers are seen to do is what their feet and hands are really doing.
+fn audit_deeds(day: Day) {
+  raincoat = day.looks[lore.goats]
+  for habit in Habit.all {
+    is_doing = if habit is :climb { day.goats.at.height() > 0 } else { day.goats.act == habit }
+    expect raincoat.doing.has(habit) == is_doing
+  }
+
+  for party in day.crowd.parties() {
+    members = party.members.list()
+    is_aloft = party.at.height() > 0
+    for level, who in members {
+      (look, manner) = (day.looks[who], day.manner(who))
+      expect look.confidence < raincoat.confidence
+      expect look.doing.has(:stack) == (members.size == 3)
+      expect look.doing.has(:climb) == (level == 0 and is_aloft)
+      expect look.doing.has(:graze) == manner.has_sprig(day.tick)
+
+      // Learning a gesture cuts short the one that was on show earlier in the same tick.
+      if gestures.any(gesture => day.lore.origin(who, gesture)?.tick == day.tick) {
+        expect manner.act is none
+      } else {
+        expect gestures.all(gesture => look.doing.has(gesture) == (manner.act == gesture))
+      }
+    }
+  }
+}
+
+// Works out from the lore, and not from the census, who is closest to the average borrower.
+fn Day.closest_to_average(self) -> List<Bool> {
+  rows = List.filled_by(271, who => Habit.all.map(habit => F64(Int(@lore.knows(who, habit)))))
+  average = List.filled_by(8, i => rows.sum(row => row[i]) / 271)
+  distances = rows.map(row => List.filled_by(8, i => (row[i] - average[i]).powi(2)).sum())
+  distances.map(mine => distances.all(theirs => mine <= theirs + 1e-9))
+}
+
 test "all day, every habit is first done by a goat and then seen by each of its learners" {
   set_time_limit(120s)
-  var day = Day.new(each(1, 2, u64.max_value()))
+  var day = Day.new(each(1, 2, u64.max_value())), deserving: List<Bool>? = none
   while day.tick < clock.last {
     before = copy day.census.borrowers
     day.advance()
     audit(before, day)
     if day.tick > clock.closing { expect day.census.borrowers == before }
+    if day.tick == 960 { deserving = day.closest_to_average() }
+    expect day.approvals == deserving and day.verdict() == deserving.map(all => all[0])
   }
 }
 
