@@ -1,6 +1,11 @@
 # Notes
 
 ## Open questions
+- **Can the goats be "normal" while one of their habits is still eccentric?** The program takes
+  "normal" to mean closest to average, as the manager does. That nearly always means that all their
+  habits are on the panels. But they're also approved if every applicant who lacks an eccentric
+  habit lacks enough popular ones to be as far from average. Refusing them then would break the
+  spec's rule for the manager, so they get their mortgage.
 - **What if several are equally close to average?** The spec doesn't say. The manager approves them
   all, so the goats may share their success with their imitators.
 - **Do the goats count as "people"?** The bank thinks so. They count as one borrower, both in the
@@ -11,7 +16,8 @@
 2. Nobody picks up a habit without seeing someone do it. Nobody sees through a column.
 3. Applicants copy whoever looks most confident, and nobody looks as confident as the goats.
 4. The manager approves whoever is closest to average, and nobody else. Goats who have made all
-   their habits normal are never refused, and some seeds do end in refusal.
+   their habits normal are never refused. Goats with an eccentric habit are refused if anyone obeys
+   the panels without it, and some seeds do end in refusal.
 5. Each panel shows what most of the hall believes at that moment.
 6. Nobody gets lost in the crowd, and people only ever stack in threes.
 7. The same seed always gives the same day.

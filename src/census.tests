@@ -7,8 +7,22 @@ test "a lone eccentric is refused, until the others join in" {
   expect census_of([[:bleat], [:bleat], []]).approvals() == [true, true, false]
 }
 
-test "one habit that didn't catch on is enough to be refused" {
+test "one habit that didn't catch on can be enough to be refused" {
   expect census_of([[:bleat, :climb], [:bleat], [:bleat]]).approvals() == [false, true, true]
+}
+
+// Nobody here obeys the panels without bleating, so verdict.stet doesn't promise a refusal.
+test "an eccentric habit is forgiven, if everyone who lacks it also lacks a more popular one" {
+  census = census_of([
+    [:bleat, :climb, :graze, :stack],
+    [:bleat, :climb, :graze, :stack],
+    [:climb, :graze],
+    [:climb, :stack],
+    [:graze, :stack],
+  ])
+
+  expect not census.is_required(:bleat)
+  expect census.approvals() == [true, true, false, false, false]
 }
 
 test "exactly half isn't a majority, and both halves are equally close" {

@@ -36,7 +36,7 @@ pub type Day {
 
   // The manager decides at closing time and not before, from the census as it stands.
   claim (@approvals is not none) == (@tick >= clock.closing)
-  claim if @approvals is some(approved) { approved == @census.approvals() }
+  claim if @approvals is some(approved) { @census.are_closest(approved) }
 
 // Habits that stay on show for a long time need less of a chance to catch on.
 table base_appeal(habit: Habit) -> F64 {
