@@ -50,20 +50,52 @@ pub data Party {
 pub data Queue { side: Side, row: Int, parties: List<Party> }
 
 pub type Crowd { pub readonly queues: List<Queue>, rng: random.Rng }
+  // Nobody is lost or doubled: each applicant is in just one place.
+  claim every who: Number { @queues.sum(queue => appearances(queue.parties, who)) == 1 }
+
+pub spec fn Members.count_of(self, who: Int) -> Int {
+  match self {
+    :alone(one) => Int(one == who)
+    :three(bottom, middle, top) => Int(bottom == who) + Int(middle == who) + Int(top == who)
+  }
+}
+
+// How many times an applicant is among these parties.
+pub spec fn appearances(parties: [Party], who: Int) -> Int {
+  parties.sum(party => party.members.count_of(who))
+}
+
+// Lines up the applicants with the next `queue_length` numbers, starting at `first`.
+fn Queue.new(side: Side, row: Int, first: Int) -> Queue {
+  claim every who: Number {
+    appearances(result.parties, who) == Int(first <= who < first + queue_length)
+  }
+
+  var parties = List<Party>()
+  for place in 0..queue_length {
+    invariant every who: Number {
+      appearances(parties, who) == Int(first <= who < first + place)
+    }
+
+    parties.push(Party {
+      members: :alone(first + place),
+      at: side.point(head_offset + place * queue_span / queue_length, hall.queue_y(row)),
+      faces_left: side is :right,
+    })
+  }
+
+  Queue { side, row, parties }
+}
 
 pub fn Crowd.new(take rng: random.Rng) -> Crowd {
   var queues = List<Queue>()
-  for side in Side.all {
-    for row in 0..hall.row_count {
-      first = 1 + queues.size * queue_length
-      parties = List.filled_by(queue_length, place => Party {
-        members: :alone(first + place),
-        at: side.point(head_offset + place * queue_span / queue_length, hall.queue_y(row)),
-        faces_left: side is :right,
-      })
-
-      queues.push(Queue { side, row, parties })
+  for number in 0..2 * hall.row_count {
+    invariant every who: Number {
+      queues.sum(queue => appearances(queue.parties, who)) == Int(who <= number * queue_length)
     }
+
+    (side, row) = (Side.all[number / hall.row_count], number % hall.row_count)
+    queues.push(Queue.new(side, row, 1 + number * queue_length))
   }
 
   // The queues have been going nowhere for some time when the goats arrive.
@@ -112,17 +144,30 @@ fn Crowd.call_next(edit self, number: Int) {
 // Puts two applicants on the shoulders of a third, if three near each other all think it's
 // required.
 fn Queue.form_three(edit self, known: Lore) {
+  claim every each: Number {
+    appearances(@parties, each) == appearances(old @parties, each)
+  }
+
   var willing = List<(Int, Number)>()
   for place, party in @parties {
+    invariant every spot in willing {
+      0 <= spot.0 < place and @parties[spot.0].members == :alone(spot.1)
+    }
+
+    invariant every i in 1..willing.size { willing[i - 1].0 < willing[i].0 }
+
     if party.members is :alone(who) and party.errand is :queueing and known.knows(who, :stack) {
       willing.push((place, who))
     }
   }
 
   for i in 2..willing.size {
+    invariant @parties == old @parties
+
     (front, bottom, back) = (willing[i - 2], willing[i - 1], willing[i])
     base = @parties[bottom.0].at
     if [front, back].all(rider => @parties[rider.0].at.distance(base) <= longest_leap) {
+      prove front.0 < bottom.0 < back.0
       @parties[bottom.0].members = :three(bottom.1, front.1, back.1)
       _ = @parties.remove(back.0)
       _ = @parties.remove(front.0)
@@ -134,6 +179,10 @@ fn Queue.form_three(edit self, known: Lore) {
 // Now and then, someone who believes in grazing leaves their place for a plant nearby. They take
 // turns, and a three is too stately to go at all.
 fn Queue.send_to_graze(edit self, known: Lore, edit rng: random.Rng) {
+  claim every each: Number {
+    appearances(@parties, each) == appearances(old @parties, each)
+  }
+
   if @parties.is_empty() or not rng.chance(0.22) { return }
   lane = hall.lane_y(@row)
   errands = @parties.map(other => other.errand)
@@ -150,6 +199,10 @@ fn Queue.send_to_graze(edit self, known: Lore, edit rng: random.Rng) {
 }
 
 fn Queue.shuffle_along(edit self, known: Lore, goats_at: Point, edit bites: List<(Number, Int)>) {
+  claim every each: Number {
+    appearances(@parties, each) == appearances(old @parties, each)
+  }
+
   (side, row) = (@side, @row)
   people = @parties.sum(party => party.members.list().size)
   var ahead = 0
