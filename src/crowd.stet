@@ -51,7 +51,7 @@ pub data Queue { side: Side, row: Int, parties: List<Party> }
 
 pub type Crowd { pub readonly queues: List<Queue>, rng: random.Rng }
   // Nobody is lost or doubled: each applicant is in just one place.
-  claim every who: Number { @queues.sum(queue => appearances(queue.parties, who)) == 1 }
+  claim every who: Number { @queues.sum(queue => headcount(queue.parties, who)) == 1 }
 
 pub spec fn Members.count_of(self, who: Int) -> Int {
   match self {
@@ -61,21 +61,19 @@ pub spec fn Members.count_of(self, who: Int) -> Int {
 }
 
 // How many times an applicant is among these parties.
-pub spec fn appearances(parties: [Party], who: Int) -> Int {
+pub spec fn headcount(parties: [Party], who: Int) -> Int {
   parties.sum(party => party.members.count_of(who))
 }
 
 // Lines up the applicants with the next `queue_length` numbers, starting at `first`.
 fn Queue.new(side: Side, row: Int, first: Int) -> Queue {
   claim every who: Number {
-    appearances(result.parties, who) == Int(first <= who < first + queue_length)
+    headcount(result.parties, who) == Int(first <= who < first + queue_length)
   }
 
   var parties = List<Party>()
   for place in 0..queue_length {
-    invariant every who: Number {
-      appearances(parties, who) == Int(first <= who < first + place)
-    }
+    invariant every who: Number { headcount(parties, who) == Int(first <= who < first + place) }
 
     parties.push(Party {
       members: :alone(first + place),
@@ -91,7 +89,7 @@ pub fn Crowd.new(take rng: random.Rng) -> Crowd {
   var queues = List<Queue>()
   for number in 0..2 * hall.row_count {
     invariant every who: Number {
-      queues.sum(queue => appearances(queue.parties, who)) == Int(who <= number * queue_length)
+      queues.sum(queue => headcount(queue.parties, who)) == Int(who <= number * queue_length)
     }
 
     (side, row) = (Side.all[number / hall.row_count], number % hall.row_count)
@@ -144,9 +142,7 @@ fn Crowd.call_next(edit self, number: Int) {
 // Puts two applicants on the shoulders of a third, if three near each other all think it's
 // required.
 fn Queue.form_three(edit self, known: Lore) {
-  claim every each: Number {
-    appearances(@parties, each) == appearances(old @parties, each)
-  }
+  claim every each: Number { headcount(@parties, each) == headcount(old @parties, each) }
 
   var willing = List<(Int, Number)>()
   for place, party in @parties {
@@ -179,9 +175,7 @@ fn Queue.form_three(edit self, known: Lore) {
 // Now and then, someone who believes in grazing leaves their place for a plant nearby. They take
 // turns, and a three is too stately to go at all.
 fn Queue.send_to_graze(edit self, known: Lore, edit rng: random.Rng) {
-  claim every each: Number {
-    appearances(@parties, each) == appearances(old @parties, each)
-  }
+  claim every each: Number { headcount(@parties, each) == headcount(old @parties, each) }
 
   if @parties.is_empty() or not rng.chance(0.22) { return }
   lane = hall.lane_y(@row)
@@ -199,9 +193,7 @@ fn Queue.send_to_graze(edit self, known: Lore, edit rng: random.Rng) {
 }
 
 fn Queue.shuffle_along(edit self, known: Lore, goats_at: Point, edit bites: List<(Number, Int)>) {
-  claim every each: Number {
-    appearances(@parties, each) == appearances(old @parties, each)
-  }
+  claim every each: Number { headcount(@parties, each) == headcount(old @parties, each) }
 
   (side, row) = (@side, @row)
   people = @parties.sum(party => party.members.list().size)
@@ -249,4 +241,18 @@ fn Party.walk(edit self, goal: Point, side: Side) {
   }
 }
 
-pub fn Crowd.parties(self) -> List<Party> { @queues.flat_map(queue => queue.parties) }
+pub spec fn Crowd.all_parties(self) -> [Party] { @queues.flat_map(queue => queue.parties) }
+
+pub fn Crowd.parties(self) -> List<Party> {
+  claim result == @all_parties()
+  claim every who: Number { headcount(result, who) == 1 } by { headcounts_add_up(@queues, who) }
+
+  @queues.flat_map(queue => queue.parties)
+}
+
+proof fn headcounts_add_up(queues: [Queue], who: Int) {
+  claim headcount(queues.flat_map(queue => queue.parties), who)
+    == queues.sum(queue => headcount(queue.parties, who))
+
+  if not queues.is_empty() { headcounts_add_up(queues[..queues.size - 1], who) }
+}

@@ -85,6 +85,7 @@ pub fn Day.advance(edit self) {
   require @tick < clock.last
 
   claim @tick == old @tick + 1
+  claim are_true_to_life(@looks, @goats, @crowd)
   claim lore.keeps(old @lore, @lore)
   claim are_witnessed(old @lore, @lore, @looks, @tick)
 
@@ -109,6 +110,24 @@ pub fn Day.advance(edit self) {
   if tick <= clock.closing { @spread_habits(tick) }
   if tick == clock.closing { @approvals = @census.approvals() }
   @tick = tick
+}
+
+// Whether everyone is seen where they really are, the goats are seen doing what they're really
+// doing, and no applicant looks as confident as they do.
+spec fn are_true_to_life(looks: [Look], raincoat: Goats, applicants: Crowd) -> Bool {
+  looks.size == crowd.size + 1
+    and looks[lore.goats].at == raincoat.at
+    and looks[lore.goats].doing == raincoat.doing()
+    and looks[lore.goats].confidence == goats.confidence
+    and every party in applicants.all_parties() { is_shown(party, looks) }
+}
+
+spec fn is_shown(party: crowd.Party, looks: [Look]) -> Bool {
+  every who: crowd.Number {
+    if party.members.count_of(who) > 0 {
+      who < looks.size and looks[who].at == party.at and looks[who].confidence < goats.confidence
+    }
+  }
 }
 
 // Whether every new habit was picked up at this tick, by the goats as they did it, or by an
@@ -148,18 +167,50 @@ fn Day.move(edit self, tick: Int) {
 }
 
 fn Day.appearances(self, tick: Int) -> List<Look> {
-  claim result.size == crowd.size + 1
+  claim are_true_to_life(result, @goats, @crowd)
 
   raincoat = Look { at: @goats.at, confidence: goats.confidence, doing: @goats.doing() }
   var looks = List.filled(crowd.size + 1, raincoat)
-  for party in @crowd.parties() {
-    for who in party.members.list() { looks[who] = @appearance(who, party, tick) }
+  parties = @crowd.parties()
+  for done, party in parties {
+    invariant looks.size == crowd.size + 1 and looks[lore.goats] == raincoat
+    invariant every past in parties[..done] { is_shown(past, looks) }
+
+    prove every who: crowd.Number {
+      crowd.headcount(parties, who)
+        == crowd.headcount(parties[..done], who)
+          + party.members.count_of(who)
+          + crowd.headcount(parties[done + 1..], who)
+    }
+
+    prove every who: crowd.Number {
+      crowd.headcount(parties[..done], who) + party.members.count_of(who) <= 1
+    }
+
+    prove every past in parties[..done] {
+      every who: crowd.Number {
+        past.members.count_of(who) == 0 or party.members.count_of(who) == 0
+      }
+    }
+
+    members = party.members.list()
+    for level, who in members {
+      invariant looks.size == crowd.size + 1 and looks[lore.goats] == raincoat
+      invariant every past in parties[..done] { is_shown(past, looks) }
+      invariant every below in members[..level] {
+        looks[below].at == party.at and looks[below].confidence < goats.confidence
+      }
+
+      looks[who] = @appearance(who, party, tick)
+    }
   }
 
   looks
 }
 
 fn Day.appearance(self, who: crowd.Number, party: crowd.Party, tick: Int) -> Look {
+  claim result.at == party.at and result.confidence < goats.confidence
+
   own = @manner(who)
   doing = Habits.of(habit => match habit {
     :graze => own.has_sprig(tick)
