@@ -44,6 +44,67 @@ pub proof fn nobody_sees_through_marble(from: Point, to: Point, part: Int, parts
   }
 }
 
+// A glance carries 5.2 m, and within that, only a column can stop it.
+pub proof fn nothing_else_gets_in_the_way(from: Point, to: Point) {
+  spec is_near = (to.x - from.x) * (to.x - from.x) + (to.y - from.y) * (to.y - from.y) <= 520 * 520
+  claim if can_see(from, to) { is_near }
+  claim if is_near and not can_see(from, to) {
+    any column in hall.columns { crosses(from, to, column) }
+  }
+
+  prove every column in hall.columns {
+    if is_blocked(from, to, column) { crosses(from, to, column) }
+  } by {
+    hits_column(from, to, column)
+  }
+}
+
+spec fn crosses(from: Point, to: Point, center: Point) -> Bool {
+  any parts: Int {
+    any part: Int {
+      0 <= part <= parts and is_inside(from, to, part, parts, center)
+    }
+  }
+}
+
+proof fn hits_column(from: Point, to: Point, center: Point) {
+  require is_blocked(from, to, center)
+
+  claim crosses(from, to, center)
+
+  // The point nearest the column is one of the line's ends, or else straight across from it.
+  spec along = (center.x - from.x) * (to.x - from.x) + (center.y - from.y) * (to.y - from.y)
+  spec length = from.squared_distance(to)
+  if along <= 0 {
+    prove is_inside(from, to, 0, 1, center)
+  } else if along >= length {
+    prove is_inside(from, to, 1, 1, center)
+  } else {
+    vertex_is_inside(
+      to.x - from.x,
+      to.y - from.y,
+      center.x - from.x,
+      center.y - from.y,
+      hall.column_radius * hall.column_radius,
+    )
+    prove is_inside(from, to, along, length, center)
+  }
+}
+
+proof fn vertex_is_inside(line_x: Int, line_y: Int, offset_x: Int, offset_y: Int, limit: Int) {
+  spec length = line_x * line_x + line_y * line_y
+  spec along = offset_x * line_x + offset_y * line_y
+  spec across = offset_x * line_y - offset_y * line_x
+  spec x = line_x * along - offset_x * length
+  spec y = line_y * along - offset_y * length
+  claim if length > 0 and across * across < limit * length {
+    x * x + y * y < limit * length * length
+  }
+
+  prove x == -line_y * across and y == line_x * across
+  prove x * x + y * y == across * across * length
+}
+
 proof fn misses_column(from: Point, to: Point, part: Int, parts: Int, center: Point) {
   require 0 <= part <= parts
 
