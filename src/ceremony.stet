@@ -125,6 +125,11 @@ pub fn keys(edit pen: Canvas, day: Day, party: Party) {
 
 // Brings the manager's stamp down on the picture itself.
 pub fn stamp(edit pen: Canvas, day: Day) {
+  claim before lettering.write(_, shown, _, _, _, _) {
+    (shown == "Approved" and day.verdict() == true)
+      or (shown == "Refused" and day.verdict() == false)
+  }
+
   is_approved = day.verdict() else return
   (word, color) = if is_approved { ("Approved", ink.green) } else { ("Refused", ink.red) }
   scale = 1.5 - 0.5 * progress(day, 0, 5)

@@ -1,3 +1,5 @@
+import ./reading { frame_of, says }
+
 fn drawn(draw: fn(edit Canvas)) -> List<u8> {
   var pen = Canvas.new(192, 108, 0.1)
   draw(edit pen)
@@ -30,4 +32,29 @@ test "nothing is given away before closing time" {
     house(edit pen, day)
     draw_on_floor(edit pen, day)
   })
+}
+
+test "the stamp gives the manager's verdict, from closing time to the end" {
+  (seed, is_approved) = each((3, true), (11, false))
+  var day = Day.until(u64(seed), clock.closing - 1)
+  turn = -tau / 50
+  for (tick, scale) in [(959, 1.5), (960, 1.5), (965, 1.0), (1120, 1.0)] {
+    while day.tick < tick { day.advance() }
+    picture = frame_of(day)
+    at = (640 - 27 * scale * turn.sin(), 205 + 27 * scale * turn.cos())
+    is_decided = tick >= 960
+    expect says(picture, "Approved", at, 54 * scale, ink.green, turn: turn)
+      == (is_decided and is_approved)
+    expect says(picture, "Refused", at, 54 * scale, ink.red, turn: turn)
+      == (is_decided and not is_approved)
+  }
+}
+
+test "floor lighting only shows refused goats the way out" {
+  (seed, is_approved) = each((3, true), (11, false))
+  day = Day.until(u64(seed), clock.closing + 5)
+  var pen = Canvas.new(1920, 1080, 1)
+  pen.rectangle((940, 0), (40, 1080), ink.navy)
+  draw_on_floor(edit pen, day)
+  expect (reading.area_of(pen, ink.white, (945, 0), (30, 1080)) == 0) == is_approved
 }
