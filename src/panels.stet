@@ -27,6 +27,12 @@ pub fn draw(edit pen: Canvas, day: Day) {
 }
 
 fn draw_panel(edit pen: Canvas, day: Day, habit: Habit) {
+  claim before new_way(_, shown, _) { shown == habit and day.census.is_required(habit) }
+  claim before old_way(_, shown) { shown == habit and not day.census.is_required(habit) }
+  claim before write_caption(_, words) {
+    words == if day.census.is_required(habit) { habit.instruction } else { habit.old_instruction }
+  }
+
   is_required = day.census.is_required(habit)
   is_news = day.amended.get(habit) is some(tick) and day.tick < tick + fanfare_ticks
   rim = if is_news { 6.0 } else { 2.5 }
@@ -34,8 +40,7 @@ fn draw_panel(edit pen: Canvas, day: Day, habit: Habit) {
   pen.rectangle((rim, rim), (width - 2 * rim, height - 2 * rim), ink.white, 12 - rim)
   pen.rectangle((8, 8), (width - 16, floor_y), if is_required { amended_paper } else { ink.sky }, 6)
   pen.clipped((8, 8), (width - 8, floor_y + 8), (edit frame) => {
-    scale = if habit is :stack { 0.43 } else if habit is :climb { 0.62 } else { 0.82 }
-    frame.place(Placement { at: (width / 2, floor_y), scale }, (edit floor) => {
+    frame.place(floor_of(habit), (edit floor) => {
       if is_required {
         new_way(edit floor, habit, F64(day.tick))
       } else {
@@ -46,9 +51,7 @@ fn draw_panel(edit pen: Canvas, day: Day, habit: Habit) {
 
   pen.oval((29, 29), (16, 16), if is_required { ink.red } else { ink.navy })
   lettering.write(edit pen, "{Int(habit) + 1}", (29, 38), 18, ink.white, :center)
-  caption = if is_required { habit.instruction } else { habit.old_instruction }
-  size = min(16, 16 * (width - 26) / lettering.width_of(caption, 16))
-  lettering.write(edit pen, caption, (width / 2, 201), size, ink.navy, :center)
+  write_caption(edit pen, if is_required { habit.instruction } else { habit.old_instruction })
   meter(edit pen, day.census.believers(habit), day.census.borrowers.size)
   if is_news {
     pen.place(Placement { at: (190, 150), turn: -0.16 }, (edit stamp) => {
@@ -56,6 +59,20 @@ fn draw_panel(edit pen: Canvas, day: Day, habit: Habit) {
       lettering.write(edit stamp, "Amended", (0, 7), 14, ink.white, :center)
     })
   }
+}
+
+// Returns where a panel's picture stands. The taller ones are drawn smaller.
+fn floor_of(habit: Habit) -> Placement {
+  scale = if habit is :stack { 0.43 } else if habit is :climb { 0.62 } else { 0.82 }
+  Placement { at: (width / 2, floor_y), scale }
+}
+
+fn caption_size(caption: Str) -> F64 {
+  min(16, 16 * (width - 26) / lettering.width_of(caption, 16))
+}
+
+fn write_caption(edit pen: Canvas, caption: Str) {
+  lettering.write(edit pen, caption, (width / 2, 201), caption_size(caption), ink.navy, :center)
 }
 
 // Shows how many believe in the new way, with a mark at the half that it has to pass.
