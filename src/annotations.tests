@@ -1,0 +1,92 @@
+import ./habits { Habit }
+import ./hall { Point }
+import ./reading { area_of, frame_of }
+
+// How much red there is at the height of the head of someone who stands here. An arrow's head
+// covers more than twice as much as its tail does.
+fn red_over(frame: Canvas, at: Point) -> Int {
+  (x, y) = above(at, 180)
+  area_of(frame, ink.red, (x - 13, y - 13), (26, 26))
+}
+
+// Returns who has copied whom this very tick, where the arrow is long and has no other near it.
+fn lone_glances(day: Day) -> List<(Int, Int)> {
+  recent = day.lore.origins.filter((_, origin) => day.tick - origin.tick < 8)
+  recent.filter_map(((who, _), origin) => {
+    teacher = try origin.sighting?.teacher
+    (from, to) = (day.looks[teacher].at, day.looks[who].at)
+    neighbors = recent.count(
+      (_, other) => other.sighting is some(seen) and seen.learner_at.distance(to) < 1200
+    )
+    if origin.tick != day.tick or neighbors > 1 or (from.x - to.x).abs() < 250 { return none }
+    (teacher, who)
+  })
+}
+
+test "an arrow runs from the one who was seen to the one who copied them" {
+  set_time_limit(120s)
+  var day = Day.new(3), arrows = 0
+  while day.tick < 959 {
+    day.advance()
+    for (teacher, learner) in lone_glances(day) {
+      (from, to) = (day.looks[teacher].at, day.looks[learner].at)
+      if to.distance(day.goats.at) < 1200 { continue }  // They have red marks of their own.
+      frame = frame_of(day)
+      expect red_over(frame, to) >= 35 and 0 < 2 * red_over(frame, from) < red_over(frame, to)
+      arrows += 1
+    }
+  }
+
+  expect arrows >= 5
+}
+
+test "an arrow from the goats ends at their imitator too" {
+  var day = Day.new(3), arrows = 0
+  while day.tick < 100 {
+    day.advance()
+    for (who, _), origin in day.lore.origins {
+      if origin.tick != day.tick or origin.sighting?.teacher != lore.goats { continue }
+      if day.looks[who].at.distance(day.goats.at) < 250 { continue }
+      expect red_over(frame_of(day), day.looks[who].at) >= 35
+      arrows += 1
+    }
+  }
+
+  expect arrows >= 5
+}
+
+fn floor_marks(day: Day) -> Canvas {
+  var pen = Canvas.new(1920, 1080, 1)
+  draw_on_floor(edit pen, day)
+  pen
+}
+
+test "each recent convert stands in a stain, and nobody far from one does" {
+  day = Day.until(3, 110)
+  pen = floor_marks(day)
+  converts = List.filled_by(270, i => i + 1).filter(who => {
+    day.lore.origin(who, Habit.eat_form) is some(origin) and day.tick - origin.tick < 45
+  })
+
+  var clean = 0
+  for who, look in day.looks {
+    if look.at.distance(day.goats.at) < 250 { continue }
+    is_stained = pen.color_at(above(look.at, 0)) != ink.white
+    if converts.has(who) { expect is_stained }
+    if converts.all(convert => day.looks[convert].at.distance(look.at) > 150) {
+      expect not is_stained
+      clean += 1
+    }
+  }
+
+  expect converts.size > 20 and clean > 20
+}
+
+test "the red ring is around the goats" {
+  day = Day.until(3, each(20, 500))
+  pen = floor_marks(day)
+  foot = standing_at(day.goats.at)
+  for side in [-1.0, 1.0] {
+    expect pen.color_at((foot.at.0 + side * 125 * foot.scale, foot.at.1)) == ink.red
+  }
+}
