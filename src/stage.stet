@@ -72,6 +72,13 @@ fn shadow(edit pen: Canvas, radius: F64) {
 }
 
 fn draw_party(edit pen: Canvas, day: Day, party: Party) {
+  // What's drawn is what onlookers copy.
+  claim before figures.applicant(_, _, shown) {
+    any member in party.members.list() {
+      member < day.looks.size and shown.doing == day.looks[member].doing
+    }
+  }
+
   pen.place(footing(party.at), (edit foot) => {
     shadow(edit foot, 30)
     members = party.members.list()
@@ -98,6 +105,10 @@ fn draw_party(edit pen: Canvas, day: Day, party: Party) {
 }
 
 fn draw_goats(edit pen: Canvas, day: Day) {
+  claim before raincoat.draw(_, shown) {
+    not day.looks.is_empty() and shown.doing == day.looks[lore.goats].doing
+  }
+
   pose = Pose {
     doing: day.looks[lore.goats].doing,
     stance: if day.goats.route.is_empty() { :standing } else { :walking },
