@@ -1,0 +1,75 @@
+import math
+import ./reading { area_of, frame_of, says }
+
+// Draws a party with a pixel to the centimetre, and its feet at (150, 480).
+fn close_up(day: Day, party: Party) -> Canvas {
+  foot = footing(party.at)
+  zoom = 1 / foot.scale
+  var pen = Canvas.new(300, 500, 1)
+  pen.place(
+    Placement { at: (150 - zoom * foot.at.0, 480 - zoom * foot.at.1), scale: zoom },
+    (edit view) => draw_party(edit view, day, party),
+  )
+  pen
+}
+
+test "everyone is on the stage, each at their own level, and only bleaters say Maa" {
+  set_time_limit(120s)
+  day = Day.until(3, 800)
+  var drawn = List<Int>(), threes = 0, bleats = 0
+  for (_, thing) in things(day) {
+    if thing is :goats { drawn.push(lore.goats) }
+    :party(party) = thing else continue
+    picture = close_up(day, party)
+    members = party.members.list()
+    for level, who in members {
+      // A face is larger than a pair of hands.
+      face = area_of(picture, figures.outfit(who).skin, (70, 310 - 84 * F64(level)), (160, 65))
+      expect face > 160
+      drawn.push(who)
+    }
+
+    is_bleating = members.any(who => day.looks[who].doing.has(:bleat))
+    expect says(picture, "Maa", (150, 288.5 - 84 * F64(members.size - 1)), 17, ink.navy)
+      == is_bleating
+    threes += Int(members.size == 3)
+    bleats += Int(is_bleating)
+  }
+
+  expect drawn.sorted() == List.filled_by(271, who => who)
+  expect threes > 0 and bleats > 0
+}
+
+test "the raincoat is drawn where the goats are, in its ring" {
+  day = Day.until(3, each(20, 200))
+  frame = frame_of(day)
+  (x, y) = standing_at(day.goats.at).at
+  expect area_of(frame, ink.yellow, (x - 20, y - 75), (40, 65)) > 500
+  expect area_of(frame, ink.red, (x - 45, y), (90, 25)) > 100
+}
+
+test "the last frame has a house only for approved goats, and keys in any case" {
+  (seed, is_approved) = each((3, true), (11, false))
+  var day = Day.until(u64(seed), clock.closing)
+
+  // This strip of the back wall is above everyone's head, so only the keys' tubes can cross it.
+  bare = area_of(frame_of(day), ink.white, (1100, 90), (500, 1))
+  while day.tick < clock.last { day.advance() }
+  frame = frame_of(day)
+  expect bare == 500 and area_of(frame, ink.white, (1100, 90), (500, 1)) < 450
+
+  roof = scenery.above(hall.house_spot, 260)
+  expect (area_of(frame, ink.red, (roof.0 - 30, roof.1 - 5), (60, 10)) == 600) == is_approved
+}
+
+test "the clock on the wall tells the time" {
+  // The hands' directions at nine, at half past twelve and at six. At five the stamp hides them.
+  (tick, hour, minute) = each((0, 9.0, 0.0), (420, 0.5, 6.0), (1080, 6.0, 0.0))
+  frame = frame_of(Day.until(3, tick))
+  (x, y) = scenery.above(Point { x: hall.aisle_x, y: 0 }, 775)
+  for numeral in [0.0, 0.5, 3.0, 6.0, 9.0] {
+    angle = numeral * math.tau / 12
+    is_hand = frame.color_at((x + 11 * angle.sin(), y - 11 * angle.cos())) != ink.white
+    expect is_hand == (numeral == hour or numeral == minute)
+  }
+}
