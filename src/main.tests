@@ -53,3 +53,17 @@ test "bad options and a folder that can't be made are reported" with scenarios {
     expect outcome.exit_code == 1 and outcome.stderr.starts_with("borrowers: ")
   })
 }
+
+test "the film, the still and the minutes are all of the day that was asked for" with scenarios {
+  with_tool(() => {
+    day = Day.until(11, 1000)
+    picture = card.frame(card.blank(160), day).ppm()
+    film = run_command("--seed 11 --width 160 --every 1000")
+    expect read_file_bytes("frames/frame-0001.ppm") == picture
+    expect film.stdout == minutes.report(Day.until(11, clock.last))
+
+    still = run_command("--seed 11 --width 160 --tick 1000")
+    expect read_file_bytes("frames/tick-1000.ppm") == picture
+    expect still.stdout == minutes.report(day)
+  })
+}
