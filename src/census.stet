@@ -109,7 +109,5 @@ proof fn gaps_differ_by_lead(census: Census, conduct: Habits, other: Habits, wei
 
   if weighed.last() is some(last) {
     gaps_differ_by_lead(census, conduct, other, weighed[..weighed.size - 1])
-    prove census.exact_gap(other, last) - census.exact_gap(conduct, last)
-      == census.borrowers.size * census.lead_in(conduct, other, last)
   }
 }

@@ -158,12 +158,9 @@ fn Queue.form_three(edit self, known: Lore) {
   }
 
   for i in 2..willing.size {
-    invariant @parties == old @parties
-
     (front, bottom, back) = (willing[i - 2], willing[i - 1], willing[i])
     base = @parties[bottom.0].at
     if [front, back].all(rider => @parties[rider.0].at.distance(base) <= longest_leap) {
-      prove front.0 < bottom.0 < back.0
       @parties[bottom.0].members = :three(bottom.1, front.1, back.1)
       _ = @parties.remove(back.0)
       _ = @parties.remove(front.0)

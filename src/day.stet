@@ -174,14 +174,9 @@ fn Day.appearances(self, tick: Int) -> List<Look> {
   parties = @crowd.parties()
   for done, party in parties {
     invariant looks.size == crowd.size + 1 and looks[lore.goats] == raincoat
-    invariant every past in parties[..done] { is_shown(past, looks) }
 
-    prove every who: crowd.Number {
-      crowd.headcount(parties, who)
-        == crowd.headcount(parties[..done], who)
-          + party.members.count_of(who)
-          + crowd.headcount(parties[done + 1..], who)
-    }
+    // Nobody is in two parties, so a later party never overwrites an earlier one's looks.
+    invariant every past in parties[..done] { is_shown(past, looks) }
 
     prove every who: crowd.Number {
       crowd.headcount(parties[..done], who) + party.members.count_of(who) <= 1

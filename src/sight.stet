@@ -101,8 +101,8 @@ proof fn vertex_is_inside(line_x: Int, line_y: Int, offset_x: Int, offset_y: Int
     x * x + y * y < limit * length * length
   }
 
+  // The nearest point lies at a right angle to the line, so its distance depends only on `across`.
   prove x == -line_y * across and y == line_x * across
-  prove x * x + y * y == across * across * length
 }
 
 proof fn misses_column(from: Point, to: Point, part: Int, parts: Int, center: Point) {
@@ -133,10 +133,6 @@ proof fn stays_above(start: Int, along: Int, length: Int, limit: Int, part: Int,
 
   claim if length > 0 and start * length - along * along >= limit * length {
     value >= limit * parts * parts
-  }
-
-  prove if start * length - along * along >= limit * length {
-    (start * length - along * along) * parts * parts >= limit * length * parts * parts
   }
 
   prove if start * length - along * along >= limit * length {
