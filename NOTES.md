@@ -5,7 +5,8 @@
   "normal" to mean closest to average, as the manager does. That nearly always means that all their
   habits are on the panels. But they're also approved if every applicant who lacks an eccentric
   habit lacks enough popular ones to be as far from average. Refusing them then would break the
-  spec's rule for the manager, so they get their mortgage.
+  spec's rule for the manager, so they get their mortgage. No seed is known to do this, but on
+  seed 16217 only one applicant prevents it.
 - **What if several are equally close to average?** The spec doesn't say. The manager approves them
   all, so the goats may share their success with their imitators.
 - **Do the goats count as "people"?** The bank thinks so. They count as one borrower, both in the
@@ -21,6 +22,7 @@
 5. Each panel shows what most of the hall believes at that moment.
 6. Nobody gets lost in the crowd, and people only ever stack in threes.
 7. The same seed always gives the same day.
+8. The card and the minutes tell only what really happened.
 
 ## Other rules
 - A glance carries 5.2 m in any direction. The ten columns block it. People, plants and furniture don't.

@@ -25,25 +25,55 @@ folder. The exit code is 2 for a bad option, and 1 if a frame can't be saved.
   approved. The goats are, on about five days in eight.
 
 ## What's proved
-- Every recorded habit is the goats' own, or was copied from someone who had it earlier and was in
-  sight. Nobody has a habit that the goats don't.
-- A habit is only recorded for the goats while they're doing it. It's only copied from the most
-  confident borrower in sight, while that borrower is doing it.
-- No line of sight passes through a column, and no applicant looks as confident as the goats.
-- The manager approves exactly those who are closest to average, and always approves someone.
-- A habit counts as required exactly when more have it than don't, and nobody can be closer to
-  average than a borrower with just the required habits.
+These hold for every seed and every tick, unless the program has stopped with a panic.
+
+**Habits**
+- Every habit is first recorded for the goats, at the first tick that they're seen doing it, up to
+  closing time. Nobody has a habit that the goats don't.
+- An applicant only picks one up from the most confident borrower in sight, at a tick when that
+  borrower is seen doing it. No applicant looks as confident as the goats.
+- Everyone sees and is seen from where they really stand. They can see each other exactly when
+  they're within 5.2 m and no column is in the way.
+- Nobody gives up a habit, and the record of when and from whom they got it never changes. Nobody
+  learns anything after closing time.
+- No applicant is ever lost or doubled. Each is alone, or one of a three.
+
+**The manager**
+- The census, which the manager and the panels read, always agrees with that record of habits. A
+  step is amended at the very tick that more have its habit than don't.
+- The manager decides at closing time, approves exactly those who are closest to average, always
+  approves someone, and never changes the decision.
+- The goats are approved if all their habits are on the panels. They're refused if one isn't, and
+  any applicant obeys the panels without it. There's always such an applicant if most of the hall
+  obeys the panels.
+- In general they're refused exactly when the habits that some applicant lacks are, on average, held
+  by less than half the hall. So "refused whenever a habit is eccentric" isn't proved, and some
+  halls break it: see the first question in NOTES.md.
+
+**The card**
+- The stamp never has the wrong verdict, a panel never picks the wrong caption or picture, and a
+  figure is only posed doing what someone in that party is seen to do. These proofs stop at what the
+  drawing code is asked for. That it's drawn at all, and how it comes out, is only tested.
 
 ## What's only tested
-- That the simulation gives those rules everyone's true position, deeds and habits. Whole days are
-  audited tick by tick, with a separate check of each line of sight.
-- That some seeds end in approval and some in refusal, and that a seed always gives the same film.
-- Walking and queueing, that nobody is lost, and that only believers climb, graze or stack.
-- The minutes and the drawing, including that a panel changes on the tick its habit gains a majority.
+- That what borrowers are seen to do is what their hands and feet are doing, and that only believers
+  climb, graze or stack. Three whole days are audited tick by tick, with their own working of each
+  line of sight and of the average.
+- That habits do spread, that some seeds end in approval and some in refusal, and that a seed always
+  gives the same film. In a one-off search of 110,000 seeds, none panicked, and the goats were
+  approved just when all their habits were on the panels.
+- Walking and queueing, and that the goats reach their interview.
+- The minutes. Every line is compared with a separate clerk's notes, at many ticks of three days.
+- The frames. Tests read the pixels of the stamp, the panels, the notice, the gauge, the clock, the
+  arrows and stains, each applicant, the raincoat, the keys and the house, on one or two days.
+- The options, and that the frames and the minutes are of the seed and the tick that were asked for.
+
+Whether a picture looks like what it's meant to show has only been judged by eye.
 
 Arithmetic and indexes are checked as the program runs, as is that nobody is copied doing something
 that they never learned.
 
 ## The source
 The simulation is `day`, which steps `goats`, `crowd` and `manner` around the `hall`. Its rules are
-in `sight`, `lore` and `census`. `card` draws a frame from `scenery`, `stage`, `panels` and `footer`.
+in `sight`, `lore` and `census`, and `verdict` has the proofs of when the goats succeed. `card` draws
+a frame from `scenery`, `stage`, `panels` and `footer`. reading.tests has the helpers that read one.

@@ -132,12 +132,13 @@ test "a seed always gives the same day, and another seed doesn't" {
 // On these days they once stopped to butt so many applicants that they missed their interview.
 expect Day.until(each(284, 415, 2279), clock.closing).goats.at == hall.interview_spot
 
-// These were the closest calls in a search of thousands of days.
-test "three sensible applicants can cost the goats their mortgage" {
-  day = Day.until(each(419, 30768), clock.closing)
+// Day 16217 was the closest call in a search of 110,000 days.
+test "a single sensible applicant can cost the goats their mortgage" {
+  (seed, rivals) = each((16217, 1), (419, 3), (30768, 3))
+  day = Day.until(u64(seed), clock.closing)
   expect day.lore.habits_of(lore.goats).size() == day.amended.size + 1
 
   own = day.census.oddness(day.census.borrowers[lore.goats])
-  expect day.census.borrowers.count(held => day.census.oddness(held) < own) == 3
+  expect day.census.borrowers.count(held => day.census.oddness(held) < own) == rivals
   expect day.verdict() == false
 }
