@@ -46,8 +46,8 @@ These hold for every seed and every tick, unless the program has stopped with a 
 - The goats are approved if all their habits are on the panels. They're refused if one isn't, and
   any applicant obeys the panels without it. There's always such an applicant if most of the hall
   obeys the panels.
-- In general they're refused exactly when the habits that some applicant lacks are, on average, held
-  by less than half the hall. So "refused whenever a habit is eccentric" isn't proved, and some
+- In general they're refused exactly when some applicant lacks habits of theirs that are, on average,
+  held by less than half the hall. So "refused whenever a habit is eccentric" isn't proved, and some
   halls break it: see the first question in NOTES.md.
 
 **The card**
