@@ -67,3 +67,21 @@ test "the film, the still and the minutes are all of the day that was asked for"
     expect still.stdout == minutes.report(day)
   })
 }
+
+test "an old film's ending is removed, even if one of its frames is missing" with scenarios {
+  with_tool(() => {
+    expect run_command("--width 16 --every 300").exit_code == 0
+    io.remove("frames/frame-0002.ppm")
+    expect run_command("--seed 11 --width 16 --every 2000").exit_code == 0
+    expect io.list_names("frames") == ["frame-0000.ppm", "frame-0001.ppm"]
+  })
+}
+
+test "a film that fills the disk doesn't run on into an old one" with scenarios {
+  with_tool(() => {
+    expect run_command("--width 16 --every 300").exit_code == 0
+    scenarios.main_host().edit_disk(disk => { disk.free_bytes = 60_000 })
+    expect run_command("--seed 11 --width 160 --every 300").exit_code == 1
+    expect io.list_names("frames") == ["frame-0000.ppm"]
+  })
+}
