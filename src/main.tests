@@ -85,3 +85,43 @@ test "a film that fills the disk doesn't run on into an old one" with scenarios 
     expect io.list_names("frames") == ["frame-0000.ppm"]
   })
 }
+
+type FrameNumber = Int where 0 <= it <= 9999
+type ChangeNumber = Int where 0 <= it <= 30
+
+const bystanders: List<Text> = [
+  "0001.ppm",
+  "frame-+001.ppm",
+  "frame-00001.ppm",
+  "frame-0001.png",
+  "frame-0001.ppm.bak",
+  "frame-1.ppm",
+  "frame-best.ppm",
+  "tick-0001.ppm",
+]
+
+test "whatever was in the folder and wherever the disk fails, two films are never mixed" (
+  earlier: [FrameNumber; 4],
+  failing: ChangeNumber?,
+) with scenarios {
+  set_time_limit(120s)
+  with_tool(() => {
+    for name in bystanders { write_file("frames/{name}", "mine") }
+    for number in earlier { write_file("frames/frame-{number.zero_pad(4)}.ppm", "old") }
+    if failing is some(change) {
+      scenarios.main_host().edit_disk(disk => { disk.failing_changes = [change] })
+    }
+
+    outcome = run_command("--width 16 --every 2000")
+    frames =
+      io.list_names("frames").filter(name => name.ends_with(".ppm") and not bystanders.has(name))
+    stale = frames.count(name => io.read("frames/{name}") == "old".bytes)
+    expect stale == 0 or stale == frames.size
+    expect bystanders.all(name => io.read("frames/{name}") == "mine".bytes)
+    if outcome.exit_code == 0 {
+      expect stale == 0 and frames == ["frame-0000.ppm", "frame-0001.ppm"]
+    } else {
+      expect outcome.exit_code == 1 and failing is not none
+    }
+  })
+}
