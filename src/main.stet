@@ -30,14 +30,16 @@ fn ticks_to_draw(stride: Stride) -> List<Int> {
   List.filled_by((clock.last - 1) / stride + 1, i => i * stride) + [clock.last]
 }
 
-fn frame_path(folder: Path, number: Int) -> Path { "{folder}/frame-{number.zero_pad(4)}.ppm" }
+fn frame_name(number: Int) -> Text { "frame-{number.zero_pad(4)}.ppm" }
 
-// Removes the end of an earlier, longer film, which would otherwise play on after this one.
-fn remove_frames_from(folder: Path, first: Int) {
-  var number = first
-  while io.exists(frame_path(folder, number)) {
-    io.remove(frame_path(folder, number), durable: false)
-    number += 1
+fn is_frame_name(name: Str) -> Bool {
+  digits = name.strip_prefix("frame-")?.strip_suffix(".ppm") else return false
+  digits.size == 4 and digits.bytes.all(digit => digit.is_digit())
+}
+
+fn remove_film(folder: Path) {
+  for name in io.list_names(folder) {
+    if is_frame_name(name) { io.remove("{folder}/{name}", durable: false) }
   }
 }
 
@@ -47,6 +49,9 @@ fn save_still(options: Options, folder: Path, tick: Tick) {
 }
 
 fn save_film(options: Options, folder: Path) {
+  // The old film goes first, so that a run that's cut short doesn't play on into another day.
+  remove_film(folder)
+
   blank = card.blank(options.width)
   var day = Day.new(options.seed), saved = 0
   for batch in ticks_to_draw(options.stride).chunks(batch_size) {
@@ -56,12 +61,10 @@ fn save_film(options: Options, folder: Path) {
     })
 
     for picture in parallel.map(moments, moment => card.frame(blank, moment).ppm()) {
-      io.save(frame_path(folder, saved), picture, durable: false)
+      io.save("{folder}/{frame_name(saved)}", picture, durable: false)
       saved += 1
     }
   }
-
-  remove_frames_from(folder, saved)
 }
 
 fn save_pictures(options: Options) {
