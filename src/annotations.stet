@@ -37,6 +37,12 @@ pub fn draw_on_floor(edit pen: Canvas, day: Day) {
 }
 
 pub fn draw_in_air(edit pen: Canvas, day: Day) {
+  draw_glances(edit pen, day)
+  draw_heading(edit pen, day)
+  draw_stare(edit pen, day)
+}
+
+fn draw_glances(edit pen: Canvas, day: Day) {
   for conversion in recent_conversions(day, arrow_ticks) {
     seen = conversion.sighting
     (source, to) = (above(seen.teacher_at, 175), above(seen.learner_at, 180))
@@ -46,7 +52,9 @@ pub fn draw_in_air(edit pen: Canvas, day: Day) {
     middle = canvas.between(from, to, 0.5)
     ink.arrow(edit pen, from, (middle.0, middle.1 - 12 - (to.0 - from.0).abs() / 4), to, 4.2)
   }
+}
 
+fn draw_heading(edit pen: Canvas, day: Day) {
   if day.verdict() is none
       and day.goats.route.first() is some(goal)
       and day.goats.at.distance(goal) > 260 {
@@ -64,7 +72,9 @@ pub fn draw_in_air(edit pen: Canvas, day: Day) {
       )
     }
   }
+}
 
+fn draw_stare(edit pen: Canvas, day: Day) {
   if day.goats.act is :stare and day.goats.victim is some(victim) {
     (from, to) = (above(day.goats.at, 300 + F64(day.goats.at.height())), above(victim, 150))
     for dash in 1..7 {
