@@ -1,6 +1,7 @@
 import ./habits { Habit }
 import ./hall { Point }
 import ./reading { area_of, frame_of }
+import ./sight
 
 // How much red there is at the height of the head of someone who stands here. An arrow's head
 // covers more than twice as much as its tail does.
@@ -89,4 +90,70 @@ test "the red ring is around the goats" {
   for side in [-1.0, 1.0] {
     expect pen.color_at((foot.at.0 + side * 125 * foot.scale, foot.at.1)) == ink.red
   }
+}
+
+// Returns the place on the card that's this far up each applicant's figure, wherever they stand or
+// ride.
+fn on_each_figure(day: Day, height: Int) -> Map<Int, canvas.Xy> {
+  var places = Map<Int, canvas.Xy>()
+  for party in day.crowd.parties() {
+    for level, who in party.members.list() {
+      places[who] = above(party.at, F64(party.at.height() + 84 * level + height))
+    }
+  }
+
+  places
+}
+
+fn is_marked(pen: Canvas, at: canvas.Xy) -> Bool {
+  area_of(pen, ink.white, (at.0 - 2, at.1 - 2), (5, 5)) < 25
+}
+
+// Returns the applicants who should be at one end of an arrow, and aren't.
+fn missed_by_arrows(day: Day) -> List<Int> {
+  var pen = Canvas.new(1920, 1080, 1), missed = List<Int>()
+  draw_glances(edit pen, day)
+  heads = on_each_figure(day, 178)
+  for (who, _), origin in day.lore.origins {
+    teacher = origin.sighting?.teacher else continue
+    if day.tick - origin.tick >= 8 { continue }
+
+    // There's no room for an arrow between two who overlap in the picture.
+    (from, room) = if teacher == lore.goats {
+      (above(day.goats.at, F64(day.goats.at.height() + 178)), 20.0)
+    } else {
+      (heads[teacher], 13.0)
+    }
+
+    if (heads[who].0 - from.0).hypot(heads[who].1 - from.1) < room { continue }
+    if not is_marked(pen, heads[who]) { missed.push(who) }
+    if teacher != lore.goats and not is_marked(pen, from) { missed.push(teacher) }
+  }
+
+  missed
+}
+
+type Stare = not_drawn | at_someone_in_sight | astray
+
+fn read_stare(day: Day) -> Stare {
+  var pen = Canvas.new(1920, 1080, 1)
+  blank = pen.ppm()
+  draw_stare(edit pen, day)
+  if pen.ppm() == blank { return :not_drawn }
+
+  from = above(day.goats.at, F64(day.goats.at.height() + 300))
+  is_met = on_each_figure(day, 150).any((who, eyes) => {
+    last_dash = canvas.between(from, eyes, 6.2 / 7)
+    sight.can_see(day.goats.at, day.looks[who].at) and pen.color_at(last_dash) != ink.white
+  })
+
+  if is_met { :at_someone_in_sight } else { :astray }
+}
+
+test "arrows reach those who are on the furniture or on someone's shoulders" {
+  expect missed_by_arrows(Day.until(3, 760)) == []
+}
+
+test "the top goat doesn't stare at the place that someone has left" {
+  expect read_stare(Day.until(3, 467)) != :astray
 }
