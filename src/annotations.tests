@@ -1,3 +1,4 @@
+import ./clock
 import ./habits { Habit }
 import ./hall { Point }
 import ./reading { area_of, frame_of }
@@ -156,4 +157,32 @@ test "arrows reach those who are on the furniture or on someone's shoulders" {
 
 test "the top goat doesn't stare at the place that someone has left" {
   expect read_stare(Day.until(3, 467)) != :astray
+}
+
+test "at any moment, each arrow joins the heads of the two that it's about" (
+  seed: u64,
+  tick: clock.Tick,
+) {
+  set_time_limit(120s)
+  expect missed_by_arrows(Day.until(seed, tick)) == []
+}
+
+// On day 3 an applicant is left out of range, and on day 5 behind a column.
+test "every stare is drawn, and only ever to someone whom the goats can see" {
+  set_time_limit(120s)
+  var day = Day.new(each(3, 5)), stares = 0
+  while day.tick < clock.last {
+    was_staring = day.goats.act is :stare
+    day.advance()
+    if day.goats.act is not :stare {
+      if was_staring { expect read_stare(day) == :not_drawn }
+    } else if was_staring {
+      expect read_stare(day) != :astray
+    } else {
+      expect read_stare(day) == :at_someone_in_sight
+      stares += 1
+    }
+  }
+
+  expect stares >= 2
 }
