@@ -1,22 +1,24 @@
 // The red marks that explain the scene: who has just copied whom, and where the goats are going.
 import math { tau }
-import ./canvas { Canvas }
+import ./canvas { Canvas, Xy }
 import ./day { Day }
+import ./figures
 import ./ink
-import ./lore { Sighting }
+import ./lore
 import ./scenery { above, standing_at }
+import ./sight
 
 // For how many ticks a convert is marked with an arrow, and with a stain on the floor.
 const arrow_ticks = 8
 const stain_ticks = 45
 
-data Conversion { who: Int, age: Int, sighting: Sighting }
+data Conversion { who: Int, age: Int, teacher: Int }
 
 fn recent_conversions(day: Day, ticks: Int) -> List<Conversion> {
   day.lore.origins.filter_map(((who, _), origin) => {
     age = day.tick - origin.tick
     if age >= ticks { return none }
-    Conversion { who, age, sighting: try origin.sighting }
+    Conversion { who, age, teacher: try origin.sighting?.teacher }
   })
 }
 
@@ -42,13 +44,20 @@ pub fn draw_in_air(edit pen: Canvas, day: Day) {
   draw_stare(edit pen, day)
 }
 
+// Returns the place on the card that's this far up a borrower, who may be standing on the furniture
+// or riding in a three.
+fn on_figure(day: Day, who: Int, height: F64) -> Xy {
+  at = day.looks[who].at
+  level = if who == lore.goats { 0 } else { day.crowd.level_of(who) }
+  above(at, F64(at.height()) + figures.storey * F64(level) + height)
+}
+
 fn draw_glances(edit pen: Canvas, day: Day) {
   for conversion in recent_conversions(day, arrow_ticks) {
-    seen = conversion.sighting
-    (source, to) = (above(seen.teacher_at, 175), above(seen.learner_at, 180))
+    (source, to) = (on_figure(day, conversion.teacher, 175), on_figure(day, conversion.who, 180))
 
     // An arrow from the goats starts a little way off, so as not to hide what they're doing.
-    from = canvas.between(source, to, if seen.teacher == lore.goats { 0.35 } else { 0.0 })
+    from = canvas.between(source, to, if conversion.teacher == lore.goats { 0.35 } else { 0.0 })
     middle = canvas.between(from, to, 0.5)
     ink.arrow(edit pen, from, (middle.0, middle.1 - 12 - (to.0 - from.0).abs() / 4), to, 4.2)
   }
@@ -75,8 +84,10 @@ fn draw_heading(edit pen: Canvas, day: Day) {
 }
 
 fn draw_stare(edit pen: Canvas, day: Day) {
-  if day.goats.act is :stare and day.goats.victim is some(victim) {
-    (from, to) = (above(day.goats.at, 300 + F64(day.goats.at.height())), above(victim, 150))
+  if day.goats.act is :stare
+      and day.goats.victim is some(victim)
+      and sight.can_see(day.goats.at, day.looks[victim].at) {
+    (from, to) = (on_figure(day, lore.goats, 300), on_figure(day, victim, 150))
     for dash in 1..7 {
       pen.line(
         [canvas.between(from, to, F64(dash) / 7), canvas.between(from, to, (F64(dash) + 0.4) / 7)],

@@ -4,10 +4,23 @@ import ./hall { Point }
 import ./reading { area_of, frame_of }
 import ./sight
 
-// How much red there is at the height of the head of someone who stands here. An arrow's head
-// covers more than twice as much as its tail does.
-fn red_over(frame: Canvas, at: Point) -> Int {
-  (x, y) = above(at, 180)
+// Returns the place on the card that's this far up each applicant's figure, wherever they stand or
+// ride.
+fn on_each_figure(day: Day, height: Int) -> Map<Int, canvas.Xy> {
+  var places = Map<Int, canvas.Xy>()
+  for party in day.crowd.parties() {
+    for level, who in party.members.list() {
+      places[who] = above(party.at, F64(party.at.height() + 84 * level + height))
+    }
+  }
+
+  places
+}
+
+// How much red there is over an applicant's head. An arrow's head covers more than twice as much as
+// its tail does.
+fn red_over(frame: Canvas, day: Day, who: Int) -> Int {
+  (x, y) = on_each_figure(day, 180)[who]
   area_of(frame, ink.red, (x - 13, y - 13), (26, 26))
 }
 
@@ -31,10 +44,11 @@ test "an arrow runs from the one who was seen to the one who copied them" {
   while day.tick < 959 {
     day.advance()
     for (teacher, learner) in lone_glances(day) {
-      (from, to) = (day.looks[teacher].at, day.looks[learner].at)
-      if to.distance(day.goats.at) < 1200 { continue }  // They have red marks of their own.
+      // The goats have red marks of their own.
+      if day.looks[learner].at.distance(day.goats.at) < 1200 { continue }
       frame = frame_of(day)
-      expect red_over(frame, to) >= 35 and 0 < 2 * red_over(frame, from) < red_over(frame, to)
+      (head, tail) = (red_over(frame, day, learner), red_over(frame, day, teacher))
+      expect head >= 35 and 0 < 2 * tail < head
       arrows += 1
     }
   }
@@ -49,7 +63,7 @@ test "an arrow from the goats ends at their imitator too" {
     for (who, _), origin in day.lore.origins {
       if origin.tick != day.tick or origin.sighting?.teacher != lore.goats { continue }
       if day.looks[who].at.distance(day.goats.at) < 250 { continue }
-      expect red_over(frame_of(day), day.looks[who].at) >= 35
+      expect red_over(frame_of(day), day, who) >= 35
       arrows += 1
     }
   }
@@ -91,19 +105,6 @@ test "the red ring is around the goats" {
   for side in [-1.0, 1.0] {
     expect pen.color_at((foot.at.0 + side * 125 * foot.scale, foot.at.1)) == ink.red
   }
-}
-
-// Returns the place on the card that's this far up each applicant's figure, wherever they stand or
-// ride.
-fn on_each_figure(day: Day, height: Int) -> Map<Int, canvas.Xy> {
-  var places = Map<Int, canvas.Xy>()
-  for party in day.crowd.parties() {
-    for level, who in party.members.list() {
-      places[who] = above(party.at, F64(party.at.height() + 84 * level + height))
-    }
-  }
-
-  places
 }
 
 fn is_marked(pen: Canvas, at: canvas.Xy) -> Bool {

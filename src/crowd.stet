@@ -238,6 +238,17 @@ fn Party.walk(edit self, goal: Point, side: Side) {
   }
 }
 
+// Returns how many others an applicant is on top of.
+pub fn Crowd.level_of(self, who: Number) -> Int {
+  for queue in @queues {
+    for party in queue.parties {
+      if party.members.list().find(who) is some(level) { return level }
+    }
+  }
+
+  panic("every applicant is in a queue")
+}
+
 pub spec fn Crowd.all_parties(self) -> [Party] { @queues.flat_map(queue => queue.parties) }
 
 pub fn Crowd.parties(self) -> List<Party> {

@@ -162,8 +162,7 @@ fn Day.move(edit self, tick: Int) {
 
   if @verdict() is some(is_approved) { return @goats.take_leave(tick, is_approved) }
 
-  applicants = @crowd.parties().map(party => party.at)
-  if @goats.advance(tick, applicants) is some(plant) { @plant_bites[plant] += 2 }
+  if @goats.advance(tick, @crowd.parties()) is some(plant) { @plant_bites[plant] += 2 }
 }
 
 fn Day.appearances(self, tick: Int) -> List<Look> {

@@ -2,6 +2,7 @@
 // and the top one maintains eye contact. They take no notice of the procedure.
 import random
 import ./clock
+import ./crowd { Party }
 import ./habits { Habit, Habits }
 import ./hall { Point }
 import ./sight
@@ -19,7 +20,7 @@ pub type Goats {
   pub readonly route: List<Point> = [],
   pub readonly plant: Int? = none,  // The plant that they're heading for, or eating.
   pub readonly act: Habit? = none,
-  pub readonly victim: Point? = none,  // Where the applicant is that they're staring at or butting.
+  pub readonly victim: crowd.Number? = none,  // The applicant that they're staring at or butting.
   pub readonly bites: Int = 0,         // How many bites have been taken out of the form.
   act_ends: Int = 0,
   composure: [Int; habits.count],  // Until which tick they can resist each habit.
@@ -59,7 +60,7 @@ pub fn Goats.doing(self) -> Habits {
 fn Goats.is_tempted(self, habit: Habit, tick: Int) -> Bool { tick >= @composure[Int(habit)] }
 
 // Moves the goats on by one tick. Returns the plant that they took a bite of, if any.
-pub fn Goats.advance(edit self, tick: Int, applicants: [Point]) -> Int? {
+pub fn Goats.advance(edit self, tick: Int, applicants: [Party]) -> Int? {
   if tick >= @act_ends { @end_act() }
   if tick == clock.summons { @answer_summons(tick) }
   if @act is :graze {
@@ -143,14 +144,14 @@ fn Goats.answer_summons(edit self, tick: Int) {
 }
 
 // Starts one of the acts that the goats can no longer resist.
-fn Goats.give_in(edit self, tick: Int, applicants: [Point]) {
-  in_sight = applicants.filter(other => sight.can_see(@at, other))
-  nearest = in_sight.min_by(other => @at.squared_distance(other))
+fn Goats.give_in(edit self, tick: Int, applicants: [Party]) {
+  in_sight = applicants.filter(other => sight.can_see(@at, other.at))
+  nearest = in_sight.min_by(other => @at.squared_distance(other.at))
   urges = Habit.all.filter(
     habit => @is_tempted(habit, tick) and match habit {
       :eat_form | :flap | :bleat | :stack => true
       :stare => nearest is not none
-      :butt => nearest is some(other) and @at.distance(other) <= butting_reach
+      :butt => nearest is some(other) and @at.distance(other.at) <= butting_reach
       :graze | :climb => false  // These depend on where the bottom goat takes them.
     }
   )
@@ -171,7 +172,7 @@ fn Goats.give_in(edit self, tick: Int, applicants: [Point]) {
   @act_ends = tick + if act is :butt { 14 } else { 26 }
   if act is :eat_form { @bites += 1 }
   if act is :stare | :butt and nearest is some(other) {
-    @victim = other
-    @faces_left = other.x < @at.x
+    @victim = other.members.walker()
+    @faces_left = other.at.x < @at.x
   }
 }
