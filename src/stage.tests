@@ -73,3 +73,24 @@ test "the clock on the wall tells the time" {
     expect is_hand == (numeral == hour or numeral == minute)
   }
 }
+
+// Whether a speech bubble's tail is on the head of whoever is at this level of a close-up.
+fn says_maa(picture: Canvas, level: Int) -> Bool {
+  says(picture, "Maa", (150, 288.5 - 84 * F64(level)), 17, ink.navy)
+}
+
+test "someone who never learned to bleat doesn't say Maa for those beneath them" {
+  var day = Day.until(11, 900), carried = 0
+  while day.tick < clock.last {
+    day.advance()
+    for party in day.crowd.parties() {
+      :three(bottom, middle, top) = party.members else continue
+      is_heard = [bottom, middle].any(who => day.looks[who].doing.has(:bleat))
+      if not is_heard or day.lore.knows(top, :bleat) { continue }
+      expect not says_maa(close_up(day, party), 2)
+      carried += 1
+    }
+  }
+
+  expect carried > 0
+}
