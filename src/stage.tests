@@ -13,10 +13,15 @@ fn close_up(day: Day, party: Party) -> Canvas {
   pen
 }
 
+// Whether a speech bubble's tail is on the head of whoever is at this level of a close-up.
+fn says_maa(picture: Canvas, level: Int) -> Bool {
+  says(picture, "Maa", (150, 288.5 - 84 * F64(level)), 17, ink.navy)
+}
+
 test "everyone is on the stage, each at their own level, and only bleaters say Maa" {
   set_time_limit(120s)
   day = Day.until(3, 800)
-  var drawn = List<Int>(), threes = 0, bleats = 0
+  var drawn = List<Int>(), threes = 0, bleating_levels = Set<Int>()
   for (_, thing) in things(day) {
     if thing is :goats { drawn.push(lore.goats) }
     :party(party) = thing else continue
@@ -27,17 +32,17 @@ test "everyone is on the stage, each at their own level, and only bleaters say M
       face = area_of(picture, figures.outfit(who).skin, (70, 310 - 84 * F64(level)), (160, 65))
       expect face > 160
       drawn.push(who)
+
+      is_bleating = day.looks[who].doing.has(:bleat)
+      expect says_maa(picture, level) == is_bleating
+      if is_bleating { bleating_levels.add(level) }
     }
 
-    is_bleating = members.any(who => day.looks[who].doing.has(:bleat))
-    expect says(picture, "Maa", (150, 288.5 - 84 * F64(members.size - 1)), 17, ink.navy)
-      == is_bleating
     threes += Int(members.size == 3)
-    bleats += Int(is_bleating)
   }
 
   expect drawn.sorted() == List.filled_by(271, who => who)
-  expect threes > 0 and bleats > 0
+  expect threes > 0 and bleating_levels.size == 3
 }
 
 test "the raincoat is drawn where the goats are, in its ring" {
@@ -72,11 +77,6 @@ test "the clock on the wall tells the time" {
     is_hand = frame.color_at((x + 11 * angle.sin(), y - 11 * angle.cos())) != ink.white
     expect is_hand == (numeral == hour or numeral == minute)
   }
-}
-
-// Whether a speech bubble's tail is on the head of whoever is at this level of a close-up.
-fn says_maa(picture: Canvas, level: Int) -> Bool {
-  says(picture, "Maa", (150, 288.5 - 84 * F64(level)), 17, ink.navy)
 }
 
 test "someone who never learned to bleat doesn't say Maa for those beneath them" {
