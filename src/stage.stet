@@ -94,13 +94,13 @@ fn draw_party(edit pen: Canvas, day: Day, party: Party) {
 
       seat = Placement { at: (0, -figures.storey * F64(level)), is_mirrored: party.faces_left }
       foot.place(seat, (edit hips) => figures.applicant(edit hips, figures.outfit(who), pose))
+      if pose.doing.has(:bleat) {
+        crown = Placement { at: (0, seat.at.1 - 172) }
+        foot.place(crown, (edit air) => figures.bubble(edit air, "Maa"))
+      }
     }
 
     ceremony.keys(edit foot, day, party)
-    if members.any(who => day.looks[who].doing.has(:bleat)) {
-      mouth = Placement { at: (0, -172 - figures.storey * F64(members.size - 1)) }
-      foot.place(mouth, (edit air) => figures.bubble(edit air, "Maa"))
-    }
   })
 }
 
