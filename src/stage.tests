@@ -68,11 +68,11 @@ test "the last frame has a house only for approved goats, and keys in any case" 
 }
 
 test "the clock on the wall tells the time" {
-  // The hands' directions at nine, at half past twelve and at six. At five the stamp hides them.
-  (tick, hour, minute) = each((0, 9.0, 0.0), (420, 0.5, 6.0), (1080, 6.0, 0.0))
+  // The hands' directions at nine, at half past twelve, at five and at six.
+  (tick, hour, minute) = each((0, 9.0, 0.0), (420, 0.5, 6.0), (960, 5.0, 0.0), (1080, 6.0, 0.0))
   frame = frame_of(Day.until(3, tick))
   (x, y) = scenery.above(Point { x: hall.aisle_x, y: 0 }, 775)
-  for numeral in [0.0, 0.5, 3.0, 6.0, 9.0] {
+  for numeral in [0.0, 0.5, 3.0, 5.0, 6.0, 9.0] {
     angle = numeral * math.tau / 12
     is_hand = frame.color_at((x + 11 * angle.sin(), y - 11 * angle.cos())) != ink.white
     expect is_hand == (numeral == hour or numeral == minute)
