@@ -58,3 +58,22 @@ test "floor lighting only shows refused goats the way out" {
   draw_on_floor(edit pen, day)
   expect (reading.area_of(pen, ink.white, (945, 0), (30, 1080)) == 0) == is_approved
 }
+
+test "the stamp never covers the clock or the manager, or leaves the picture of the hall" {
+  set_time_limit(120s)
+  var day = Day.until(each(3, 11), clock.closing - 1)
+  (left, top) = scenery.top_left
+  while day.tick < clock.last {
+    day.advance()
+    var fixtures = Canvas.new(480, 270, 0.25), mark = Canvas.new(480, 270, 0.25)
+    scenery.clock(edit fixtures, 0)
+    manager(edit fixtures, day)
+    stamp(edit mark, day)
+    for (column, row) in reading.points_in((0, 0), (480, 100)) {
+      at = (4 * column, 4 * row)
+      if mark.color_at(at) != ink.white {
+        expect fixtures.color_at(at) == ink.white and at.0 > left and at.1 > top
+      }
+    }
+  }
+}
