@@ -1,6 +1,5 @@
 import ./clock
 import ./habits { Habit }
-import ./hall { Point }
 import ./reading { area_of, frame_of }
 import ./sight
 

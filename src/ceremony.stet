@@ -132,8 +132,8 @@ pub fn stamp(edit pen: Canvas, day: Day) {
 
   is_approved = day.verdict() else return
   (word, color) = if is_approved { ("Approved", ink.green) } else { ("Refused", ink.red) }
-  scale = 1.5 - 0.5 * progress(day, 0, 5)
-  pen.place(Placement { at: (640, 205), scale, turn: -tau / 50 }, (edit mark) => {
+  scale = 1.3 - 0.3 * progress(day, 0, 5)
+  pen.place(Placement { at: (585, 205), scale, turn: -tau / 50 }, (edit mark) => {
     mark.rectangle((-225, -56), (450, 112), color, 16)
     mark.rectangle((-217, -48), (434, 96), ink.white, 9)
     lettering.write(edit mark, word, (0, 27), 54, color, :center)

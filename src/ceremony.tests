@@ -38,10 +38,10 @@ test "the stamp gives the manager's verdict, from closing time to the end" {
   (seed, is_approved) = each((3, true), (11, false))
   var day = Day.until(u64(seed), clock.closing - 1)
   turn = -tau / 50
-  for (tick, scale) in [(959, 1.5), (960, 1.5), (965, 1.0), (1120, 1.0)] {
+  for (tick, scale) in [(959, 1.3), (960, 1.3), (965, 1.0), (1120, 1.0)] {
     while day.tick < tick { day.advance() }
     picture = frame_of(day)
-    at = (640 - 27 * scale * turn.sin(), 205 + 27 * scale * turn.cos())
+    at = (585 - 27 * scale * turn.sin(), 205 + 27 * scale * turn.cos())
     is_decided = tick >= 960
     expect says(picture, "Approved", at, 54 * scale, ink.green, turn: turn)
       == (is_decided and is_approved)

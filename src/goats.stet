@@ -21,7 +21,7 @@ pub type Goats {
   pub readonly plant: Int? = none,  // The plant that they're heading for, or eating.
   pub readonly act: Habit? = none,
   pub readonly victim: crowd.Number? = none,  // The applicant that they're staring at or butting.
-  pub readonly bites: Int = 0,         // How many bites have been taken out of the form.
+  pub readonly bites: Int = 0,                // How many bites have been taken out of the form.
   act_ends: Int = 0,
   composure: [Int; habits.count],  // Until which tick they can resist each habit.
   first_tried: Map<Habit, Int> = Map(),
