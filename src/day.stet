@@ -48,6 +48,10 @@ table base_appeal(habit: Habit) -> F64 {
 }
 
 pub fn Day.new(seed: u64) -> Day {
+  // Nobody has a habit yet, so `advance` accounts for every one.
+  claim result.tick == 0 and result.lore.origins.is_empty()
+  claim are_true_to_life(result.looks, result.goats, result.crowd)
+
   var rng = random.stream(seed, 0), appeal = [0.0; habits.count]
   for habit in Habit.all {
     appeal[Int(habit)] = base_appeal(habit) * (0.7 + 0.6 * rng.float())
@@ -71,6 +75,8 @@ pub fn Day.new(seed: u64) -> Day {
 
 // Plays a day from its opening until `tick`.
 pub fn Day.until(seed: u64, tick: Tick) -> Day {
+  claim result.tick == tick
+
   var day = Day.new(seed)
   while day.tick < tick { day.advance() }
   day

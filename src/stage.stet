@@ -72,10 +72,12 @@ fn shadow(edit pen: Canvas, radius: F64) {
 }
 
 fn draw_party(edit pen: Canvas, day: Day, party: Party) {
-  // What's drawn is what onlookers copy.
-  claim before figures.applicant(_, _, shown) {
+  // Each figure is drawn doing what onlookers see that very applicant do.
+  claim before figures.applicant(_, worn, shown) {
     any member in party.members.list() {
-      member < day.looks.size and shown.doing == day.looks[member].doing
+      member < day.looks.size
+        and worn == figures.outfit(member)
+        and shown.doing == day.looks[member].doing
     }
   }
 
