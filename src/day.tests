@@ -132,7 +132,6 @@ test "a seed always gives the same day, and another seed doesn't" {
 // On these days they once stopped to butt so many applicants that they missed their interview.
 expect Day.until(each(284, 415, 2279), clock.closing).goats.at == hall.interview_spot
 
-// Day 16217 was the closest call in a search of 110,000 days.
 test "a single sensible applicant can cost the goats their mortgage" {
   (seed, rivals) = each((16217, 1), (419, 3), (30768, 3))
   day = Day.until(u64(seed), clock.closing)
@@ -141,4 +140,11 @@ test "a single sensible applicant can cost the goats their mortgage" {
   own = day.census.oddness(day.census.borrowers[lore.goats])
   expect day.census.borrowers.count(held => day.census.oddness(held) < own) == rivals
   expect day.verdict() == false
+}
+
+// This is the first open question in NOTES.md.
+test "goats with an eccentric habit are approved on a day when nobody is closer to average" {
+  day = Day.until(10_006_758, clock.closing)
+  expect day.lore.knows(lore.goats, :stack) and not day.amended.has(:stack)
+  expect day.approvals == day.closest_to_average() and day.verdict() == true
 }
