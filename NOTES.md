@@ -5,12 +5,15 @@
   "normal" to mean closest to average, as the manager does. That nearly always means that all their
   habits are on the panels. But they're also approved if every applicant who lacks an eccentric
   habit lacks enough popular ones to be as far from average. Refusing them then would break the
-  spec's rule for the manager, so they get their mortgage. No seed is known to do this, but on
-  seed 16217 only one applicant prevents it.
+  spec's rule for the manager, so they get their mortgage. It's very rare, but seed 10006758 does
+  it: only 133 of 271 believe in threes, so APPROVED is stamped beside a blue panel.
 - **What if several are equally close to average?** The spec doesn't say. The manager approves them
   all, so the goats may share their success with their imitators.
 - **Do the goats count as "people"?** The bank thinks so. They count as one borrower, both in the
   manager's average and in the panels' majority.
+- **Should the notice show every line of the minutes?** It shows the latest. On about one day in
+  fifteen two lines share a tick, and one of them is in no frame. Lines could wait their turn
+  instead, but then the notice would lag behind the hall.
 
 ## Rules that must always hold
 1. Every habit starts with something that a goat really did.
@@ -34,4 +37,7 @@
   days one never does.
 - Nobody learns anything after the manager has decided.
 - A three stands on the furniture if the one at the bottom believes in it.
+- An arrow follows its two people for eight ticks, wherever they go after the glance. It's left out
+  while their heads are too close together in the picture for it to fit.
+- The top goat stares at one applicant at a time. The dashed line shows only while they're in sight.
 - A frame is 16:9, and from 16 to 7,680 pixels wide. A film always has the first tick and the last.

@@ -12,11 +12,12 @@ style of an airline safety card, and prints the bank's minutes.
     tmp/main --seed 7 --no-frames           # just the minutes
 
 A day has ticks 0 to 1120, and the manager decides at 960, which is five o'clock. The default film
-plays well at about three frames a second. A new film replaces the `frame-NNNN.ppm` files in its
-folder. The exit code is 2 for a bad option, and 1 if a frame can't be saved.
+plays well at about three frames a second. A new film first removes every `frame-NNNN.ppm` in its
+folder, so a run that's cut short leaves just the start of the new one. The exit code is 2 for a bad
+option, 1 if a frame can't be saved, and 101 if the minutes can't be written.
 
 ## Reading the card
-- The yellow raincoat in the red ring is the goats.
+- The yellow raincoat in the red ring is the goats. They lose the ring once they're approved.
 - A thin red arrow runs from someone who was seen to someone who has just copied them. Recent
   converts stand in a red stain, so each habit crosses the floor as a ripple.
 - The eight panels turn from blue to yellow when most of the hall has the goats' habit. The bar
@@ -47,25 +48,26 @@ These hold for every seed and every tick, unless the program has stopped with a 
   any applicant obeys the panels without it. There's always such an applicant if most of the hall
   obeys the panels.
 - In general they're refused exactly when some applicant lacks habits of theirs that are, on average,
-  held by less than half the hall. So "refused whenever a habit is eccentric" isn't proved, and some
-  halls break it: see the first question in NOTES.md.
+  held by less than half the hall. So "refused whenever a habit is eccentric" isn't proved, and seed
+  10006758 breaks it: see the first question in NOTES.md.
 
 **The card**
 - The stamp never has the wrong verdict, a panel never picks the wrong caption or picture, and a
-  figure is only posed doing what someone in that party is seen to do. These proofs stop at what the
-  drawing code is asked for. That it's drawn at all, and how it comes out, is only tested.
+  figure is only posed doing what the one it's dressed as is seen to do. These proofs stop at what
+  the drawing code is asked for. That it's drawn at all, and how it comes out, is only tested.
 
 ## What's only tested
 - That what borrowers are seen to do is what their hands and feet are doing, and that only believers
   climb, graze or stack. Three whole days are audited tick by tick, with their own working of each
   line of sight and of the average.
 - That habits do spread, that some seeds end in approval and some in refusal, and that a seed always
-  gives the same film. In a one-off search of 110,000 seeds, none panicked, and the goats were
-  approved just when all their habits were on the panels.
+  gives the same film. In a one-off search of 110,000 seeds, none panicked.
 - Walking and queueing, and that the goats reach their interview.
 - The minutes. Every line is compared with a separate clerk's notes, at many ticks of three days.
 - The frames. Tests read the pixels of the stamp, the panels, the notice, the gauge, the clock, the
-  arrows and stains, each applicant, the raincoat, the keys and the house, on one or two days.
+  stains, the stare, each applicant and their bubble, the raincoat, the keys and the house, on one or
+  two days. The arrows are read at generated seeds and ticks.
+- That a new film is never mixed with an old one, even if the disk fails, and leaves other files alone.
 - The options, and that the frames and the minutes are of the seed and the tick that were asked for.
 
 Whether a picture looks like what it's meant to show has only been judged by eye.
