@@ -1,19 +1,9 @@
 # Notes
 
 ## Open questions
-- **Can the goats be "normal" while one of their habits is still eccentric?** The program takes
-  "normal" to mean closest to average, as the manager does. That nearly always means that all their
-  habits are on the panels. But they're also approved if every applicant who lacks an eccentric
-  habit lacks enough popular ones to be as far from average. Refusing them then would break the
-  spec's rule for the manager, so they get their mortgage. It's very rare, but seed 10006758 does
-  it: only 133 of 271 believe in threes, so APPROVED is stamped beside a blue panel.
-- **What if several are equally close to average?** The spec doesn't say. The manager approves them
-  all, so the goats may share their success with their imitators.
-- **Do the goats count as "people"?** The bank thinks so. They count as one borrower, both in the
-  manager's average and in the panels' majority.
-- **Should the notice show every line of the minutes?** It shows the latest. On about one day in
-  fifteen two lines share a tick, and one of them is in no frame. Lines could wait their turn
-  instead, but then the notice would lag behind the hall.
+- **Does a close-up keep the arrows that aren't about imitation?** "Only arrows of imitation to or
+  from the borrower are drawn" is taken to thin out the arrows of imitation, and nothing else. So
+  the goats' heading, their stare, the floor lighting and everyone's stains still show.
 
 ## Rules that must always hold
 1. Every habit starts with something that a goat really did.
@@ -26,9 +16,19 @@
 6. Nobody gets lost in the crowd, and people only ever stack in threes.
 7. The same seed always gives the same day.
 8. The card and the minutes tell only what really happened.
+9. Being watched changes nobody. The day and its minutes are the same whoever is followed, and
+   `--follow` leaves no trace on a frame that's made without it.
+10. The file, tags, check marks and stamp tell only what has really happened to that borrower by then.
+11. Once the manager has decided, a borrower is approved exactly when their file says that nobody is
+    closer to average.
 
 ## Other rules
 - A glance carries 5.2 m in any direction. The ten columns block it. People, plants and furniture don't.
+- "Normal" means closest to average. Very rarely, as on seed 10006758, that's true of goats who
+  still have an eccentric habit, and they're approved beside a blue panel.
+- All who tie for closest are approved.
+- The goats count as one borrower, both in the manager's average and in the panels' majority.
+- The notice shows only the latest line of the minutes, even if two share a tick.
 - Nobody gives up a habit, so a panel that has changed stays changed.
 - The blue panels show what people do for want of any idea. Those aren't habits, and don't spread.
 - A borrower's behaviour is the set of habits that they've taken up, and not what they happen to be
@@ -41,3 +41,16 @@
   while their heads are too close together in the picture for it to fit.
 - The top goat stares at one applicant at a time. The dashed line shows only while they're in sight.
 - A frame is 16:9, and from 16 to 7,680 pixels wide. A film always has the first tick and the last.
+
+## Following a borrower
+- WHO is `goats` in lower case, or digits alone. `007` is applicant 7, and `0` and `+7` are refused.
+- The close-up centres on the middle of the borrower's own body, on whatever they stand or ride. It
+  shows nothing beyond the ordinary view. Whatever stands in front of them there still does.
+- Nothing hides the borrower's tag. It's tied to a ring around an applicant's head, which shows even
+  when they're behind something. The goats need no ring.
+- A teacher is out of view when the middle of their head is. Their tag is then at the window's edge.
+- Each arrow has its own number, even if two join the same people. An arrow that's too short to fit
+  is still left out, but its number and its teacher's tag stay.
+- The stamp is whole, and never covers the borrower, their tag or the caption. It lands on the side
+  away from the manager.
+- A file lists habits by tick and then by step, so two in the same minute may be out of step order.
