@@ -50,6 +50,14 @@ pub fn Census.oddness(self, conduct: Habits) -> Int {
   total
 }
 
+// How many borrowers are strictly closer to average than this conduct is.
+pub fn Census.closer_than(self, conduct: Habits) -> Size {
+  claim result == @borrowers.count(other => @exact_oddness(other) < @exact_oddness(conduct))
+
+  own = @oddness(conduct)
+  @borrowers.count(other => @oddness(other) < own)
+}
+
 // Says for each borrower whether the manager approves them.
 pub fn Census.approvals(self) -> List<Bool> {
   claim @are_closest(result)

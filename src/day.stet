@@ -1,5 +1,6 @@
 // One day at the bank, a tick at a time.
 import random
+import ./borrower { Borrower }
 import ./census { Census }
 import ./clock { Tick }
 import ./crowd { Crowd }
@@ -84,8 +85,11 @@ pub fn Day.until(seed: u64, tick: Tick) -> Day {
 
 pub fn Day.manner(self, who: crowd.Number) -> read Manner { @manners[who - 1] }
 
-// Whether the goats got their mortgage, or none before the manager has decided.
-pub fn Day.verdict(self) -> Bool? { @approvals.map(approved => approved[lore.goats]) }
+// Whether a borrower got their mortgage, or none before the manager has decided.
+pub fn Day.verdict_on(self, who: Borrower) -> Bool? { @approvals.map(approved => approved[who]) }
+
+// The verdict on the goats.
+pub fn Day.verdict(self) -> Bool? { @verdict_on(lore.goats) }
 
 pub fn Day.advance(edit self) {
   require @tick < clock.last

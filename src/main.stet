@@ -1,13 +1,35 @@
 import cli
 import io
 import parallel
+import ./borrower { Borrower }
 import ./card
 import ./clock { Tick }
+import ./crowd
 import ./day { Day }
+import ./dossier
+import ./lore
 import ./minutes
 
 type Stride = Int where it >= 1, "must be at least 1"
 type Width = Int where 16 <= it <= 7680
+
+// A borrower, as the command line names them.
+data Who { number: Borrower }
+
+Who is Shown {
+  fn text(self) -> Text {
+    if @number == lore.goats { "goats" } else { "{@number}" }
+  }
+}
+
+Who is FromText {
+  misfit = "must be goats, or an applicant's number from 1 to 270"
+
+  fn read(text: Str) -> Who? {
+    if text == "goats" { return Who { number: lore.goats } }
+    Who { number: try crowd.Number.of(try text.parse_digits(10)) }
+  }
+}
 
 // Three goats in a raincoat apply for a mortgage. Saves their day as PPM frames, and prints its
 // minutes. A day runs from tick 0 to tick 1120.
@@ -17,10 +39,13 @@ data Options {
   stride: Stride = 10,  // ticks from one frame to the next
   tick: Tick?,          // stop at this tick, and save only its frame
   width: Width = 1600,  // the width of a frame in pixels
+  follow: Who?,         // follow goats, or applicant 1 to 270, in close-up, and print their file
   no_frames: Bool,      // only print the minutes
 }
 
-Options is cli.Cli { out as "--out FOLDER", stride as "--every N" }
+Options is cli.Cli {
+  out as "--out FOLDER", stride as "--every N", follow as "--follow WHO"
+}
 
 // How many frames are drawn side by side, and so held in memory at once.
 const batch_size = 8
@@ -83,6 +108,11 @@ fn main() -> u8 {
     save_pictures(options) catch e { return io.report(1, "borrowers: {e}") }
   }
 
-  Console.print(minutes.report(Day.until(options.seed, options.tick else clock.last)).trim_end())
+  day = Day.until(options.seed, options.tick else clock.last)
+  Console.print(minutes.report(day).trim_end())
+  if options.follow is some(who) {
+    Console.print("\n{dossier.report(day, who.number).trim_end()}")
+  }
+
   0
 }

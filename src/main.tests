@@ -125,3 +125,39 @@ test "whatever was in the folder and wherever the disk fails, two films are neve
     }
   })
 }
+
+test "the file follows the usual minutes, after a blank line" with scenarios {
+  set_time_limit(120s)
+  (options, word, who, seed, tick) = each(
+    ("--no-frames --seed 11", "goats", 0, 11, 1120),
+    ("--no-frames --seed 11", "35", 35, 11, 1120),
+    ("--no-frames --seed 11 --tick 476", "241", 241, 11, 476),
+    ("--no-frames --tick 0", "270", 270, 3, 0),
+    ("--no-frames --tick 0", "1", 1, 3, 0),
+    ("--no-frames --tick 0", "007", 7, 3, 0),
+    ("--no-frames --seed 10006758", "goats", 0, 10006758, 1120),
+  )
+
+  with_tool(() => {
+    followed = run_command("{options} --follow {word}")
+    file = dossier.report(Day.until(u64(seed), tick), who)
+    expect followed.exit_code == 0
+    expect followed.stdout == "{run_command(options).stdout}\n{file}"
+    expect not io.exists("frames")
+  })
+}
+
+test "nobody else can be followed, and asking to saves and removes nothing" with scenarios {
+  with_tool(() => {
+    write_file("frames/frame-0007.ppm", "old")
+    for word in ["0", "271", "-1", "+7", "1.5", "Goats", "goat", "", "99999999999999999999"] {
+      for options in ["--no-frames", "--width 16", "--width 16 --tick 0 --out new"] {
+        outcome = run_command("{options} --follow {word}")
+        expect outcome.exit_code == 2 and outcome.stdout == "" and outcome.stderr.contains("follow")
+      }
+    }
+
+    expect io.list_names("frames") == ["frame-0007.ppm"] and not io.exists("new")
+    expect run_command("--help").stdout.contains("--follow WHO")
+  })
+}
