@@ -1,9 +1,11 @@
 // One whole frame: the safety card, with the hall in the middle of it.
+import ./borrower { Borrower }
 import ./canvas { Canvas }
 import ./day { Day }
 import ./footer
 import ./ink
 import ./lettering
+import ./lore
 import ./panels
 import ./scenery
 import ./stage
@@ -32,9 +34,9 @@ pub fn blank(width: Size) -> Canvas {
   pen
 }
 
-pub fn frame(take pen: Canvas, day: Day) -> Canvas {
+pub fn frame(take pen: Canvas, day: Day, followed: Borrower? = none) -> Canvas {
   pen.clipped(scenery.top_left, scenery.bottom_right, (edit view) => stage.draw(edit view, day))
-  panels.draw(edit pen, day)
-  footer.draw(edit pen, day)
+  panels.draw(edit pen, day, followed)
+  footer.draw(edit pen, day, followed else lore.goats)
   pen
 }

@@ -1,5 +1,6 @@
 // The strip under the hall: the latest line of the minutes, and how normal the manager finds
 // everyone.
+import ./borrower { Borrower }
 import ./canvas { Canvas, Placement }
 import ./census { Census }
 import ./clock
@@ -7,16 +8,16 @@ import ./day { Day }
 import ./habits
 import ./ink
 import ./lettering
-import ./lore
 import ./minutes
 
 const top = 953.0
 const height = 116.0
 const bar_count = 30
 
-pub fn draw(edit pen: Canvas, day: Day) {
+// The gauge points at `who`.
+pub fn draw(edit pen: Canvas, day: Day, who: Borrower) {
   pen.place(Placement { at: (273, top) }, (edit box) => notice(edit box, day))
-  pen.place(Placement { at: (1167, top) }, (edit box) => gauge(edit box, day.census))
+  pen.place(Placement { at: (1167, top) }, (edit box) => gauge(edit box, day.census, who))
 }
 
 fn blank_box(edit pen: Canvas, width: F64) {
@@ -58,7 +59,7 @@ fn bars(census: Census) -> List<Int> {
   scores.map(score => min((10 * (score - least)).ceil_div(whole_habit), bar_count - 1))
 }
 
-fn gauge(edit pen: Canvas, census: Census) {
+fn gauge(edit pen: Canvas, census: Census, who: Borrower) {
   blank_box(edit pen, 480)
   positions = bars(census)
   for bar in 0..bar_count {
@@ -75,13 +76,13 @@ fn gauge(edit pen: Canvas, census: Census) {
   lettering.write(edit pen, "The view of the manager", (240, 106), 11, ink.slate, :center)
   lettering.write(edit pen, "Irregular", (462, 106), 11, ink.navy, :right)
 
-  bar = positions[lore.goats]
+  bar = positions[who]
   x = 26 + 14.7 * F64(bar)
   ink.straight_arrow(edit pen, (x, 11), (x, 39), 8)
   if bar < bar_count / 2 {
-    lettering.write(edit pen, "The gentleman", (x + 18, 26), 13, ink.red)
+    lettering.write(edit pen, borrower.name(who), (x + 18, 26), 13, ink.red)
   } else {
-    lettering.write(edit pen, "The gentleman", (x - 18, 26), 13, ink.red, :right)
+    lettering.write(edit pen, borrower.name(who), (x - 18, 26), 13, ink.red, :right)
   }
 }
 

@@ -1,4 +1,5 @@
-import ./reading { area_of, frame_of, says }
+import ./lore
+import ./reading { area_of, frame_following, frame_of, says }
 
 // Whether the notice has this time, heading and text, on one line or two.
 fn is_posted(frame: Canvas, time: Str, heading: Str, text: Str) -> Bool {
@@ -46,4 +47,25 @@ test "the gauge puts the gentleman in the green bar just when he's approved" {
   })
 
   expect pointed == [bars(day.census)[lore.goats]] and (pointed == [0]) == is_approved
+}
+
+// On day 11, applicant 58 is approved and 35 is far from average. The goats are in between.
+test "the gauge points at the followed borrower by name, and the notice doesn't change" {
+  set_time_limit(120s)
+  (who, name, is_approved) =
+    each((0, "The gentleman", false), (58, "Applicant 58", true), (35, "Applicant 35", false))
+  day = Day.until(11, clock.closing)
+  frame = frame_following(day, who)
+  pointed = List.filled_by(bar_count, bar => bar).filter(bar => {
+    [968.0, 985.0].all(y => frame.color_at((1193 + 14.7 * F64(bar), y)) == ink.red)
+  })
+
+  expect pointed == [bars(day.census)[who]] and (pointed == [0]) == is_approved
+  x = 1193 + 14.7 * F64(pointed[0])
+  expect says(frame, name, (x + 18, 979), 13, ink.red, :left)
+    or says(frame, name, (x - 18, 979), 13, ink.red, :right)
+
+  usual = frame_of(day)
+  expect reading.points_in((273, 953), (882, 116))
+    .all(at => frame.color_at(at) == usual.color_at(at))
 }

@@ -47,6 +47,8 @@ Options is cli.Cli {
   out as "--out FOLDER", stride as "--every N", follow as "--follow WHO"
 }
 
+fn Options.followed(self) -> Borrower? { @follow?.number }
+
 // How many frames are drawn side by side, and so held in memory at once.
 const batch_size = 8
 
@@ -69,7 +71,7 @@ fn remove_film(folder: Path) {
 }
 
 fn save_still(options: Options, folder: Path, tick: Tick) {
-  picture = card.frame(card.blank(options.width), Day.until(options.seed, tick))
+  picture = card.frame(card.blank(options.width), Day.until(options.seed, tick), options.followed())
   io.save("{folder}/tick-{tick.zero_pad(4)}.ppm", picture.ppm(), durable: false)
 }
 
@@ -77,7 +79,7 @@ fn save_film(options: Options, folder: Path) {
   // The old film goes first, so that a run that's cut short doesn't play on into another day.
   remove_film(folder)
 
-  blank = card.blank(options.width)
+  (blank, followed) = (card.blank(options.width), options.followed())
   var day = Day.new(options.seed), saved = 0
   for batch in ticks_to_draw(options.stride).chunks(batch_size) {
     moments = batch.map(tick => {
@@ -85,7 +87,7 @@ fn save_film(options: Options, folder: Path) {
       copy day
     })
 
-    for picture in parallel.map(moments, moment => card.frame(blank, moment).ppm()) {
+    for picture in parallel.map(moments, moment => card.frame(blank, moment, followed).ppm()) {
       io.save("{folder}/{frame_name(saved)}", picture, durable: false)
       saved += 1
     }
@@ -110,9 +112,7 @@ fn main() -> u8 {
 
   day = Day.until(options.seed, options.tick else clock.last)
   Console.print(minutes.report(day).trim_end())
-  if options.follow is some(who) {
-    Console.print("\n{dossier.report(day, who.number).trim_end()}")
-  }
+  if options.followed() is some(who) { Console.print("\n{dossier.report(day, who).trim_end()}") }
 
   0
 }

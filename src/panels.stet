@@ -1,4 +1,5 @@
 // The eight instruction panels, which show whatever most of the hall believes is required.
+import ./borrower { Borrower }
 import ./canvas { Canvas, Placement, Xy, rgb }
 import ./day { Day }
 import ./figures { Pose }
@@ -20,10 +21,22 @@ fn corner(habit: Habit) -> Xy {
   (if Int(habit) < 4 { 13 } else { 1659 }, 81 + 250 * F64(Int(habit) % 4))
 }
 
-pub fn draw(edit pen: Canvas, day: Day) {
+pub fn draw(edit pen: Canvas, day: Day, followed: Borrower? = none) {
+  claim before check_mark(_, habit) { followed is some(who) and day.lore.knows(who, habit) }
+
   for habit in Habit.all {
     pen.place(Placement { at: corner(habit) }, (edit panel) => draw_panel(edit panel, day, habit))
+    if followed is some(who) and day.lore.knows(who, habit) { check_mark(edit pen, habit) }
   }
+}
+
+fn check_mark(edit pen: Canvas, habit: Habit) {
+  (left, top) = corner(habit)
+  pen.place(Placement { at: (left + width - 17, top + 17) }, (edit mark) => {
+    mark.oval((0, 0), (21, 21), ink.white)
+    mark.oval((0, 0), (18, 18), ink.green)
+    mark.line([(-9, 1), (-3, 8), (9, -7)], 5, ink.white)
+  })
 }
 
 fn draw_panel(edit pen: Canvas, day: Day, habit: Habit) {

@@ -104,3 +104,38 @@ test "the new way to bleat says so, and the old way doesn't" {
   expect says(new_picture, "Maa", at, 17 * 1.6, ink.navy)
   expect not says(old_picture, "Maa", at, 17 * 1.6, ink.navy)
 }
+
+fn is_checked(frame: Canvas, habit: Habit) -> Bool {
+  (x, y) = (corner(habit).0 + 231, corner(habit).1 + 17)
+  area_of(frame, ink.green, (x - 18, y - 18), (36, 36)) > 600
+    and frame.color_at((x - 3, y + 7)) == ink.white
+}
+
+// Applicant 35 takes up habits both before and after they're required, and never takes up step 7.
+test "a panel is checked from the very tick that the borrower has its habit, blue or yellow" {
+  set_time_limit(120s)
+  who = each(0, 35)
+  var day = Day.new(11), papers = Set<Bool>()
+  while day.tick < clock.last {
+    before = copy day
+    day.advance()
+    learned = Habit.all.filter(habit => day.lore.origin(who, habit)?.tick == day.tick)
+    if learned.is_empty() and day.tick < clock.last { continue }
+    for habit in learned { papers.add(day.census.is_required(habit)) }
+    for moment in [before, day] {
+      frame = reading.frame_following(moment, who)
+      for habit in Habit.all {
+        expect is_checked(frame, habit) == moment.census.borrowers[who].has(habit)
+        expect frame.color_at((corner(habit).0 + 12, corner(habit).1 + 60))
+          == if moment.amended.has(habit) { amended_paper } else { ink.sky }
+      }
+    }
+  }
+
+  expect papers.size == if who == 0 { 1 } else { 2 }
+}
+
+test "no panel is checked when nobody is followed" {
+  frame = frame_of(Day.until(3, clock.closing))
+  expect not Habit.all.any(habit => is_checked(frame, habit))
+}

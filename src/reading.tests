@@ -1,4 +1,5 @@
 // Helpers that read a finished picture, as a viewer would.
+import ./borrower { Borrower }
 import ./canvas { Canvas, Color, Placement, Xy, rgb }
 import ./card
 import ./day { Day }
@@ -7,6 +8,10 @@ import ./lettering { Align }
 
 // Returns a frame with a pixel to each unit of the card's layout. It lacks the unchanging scenery.
 pub fn frame_of(day: Day) -> Canvas { card.frame(Canvas.new(1920, 1080, 1), day) }
+
+pub fn frame_following(day: Day, who: Borrower) -> Canvas {
+  card.frame(Canvas.new(1920, 1080, 1), day, who)
+}
 
 // Returns the middle of each pixel in a box.
 pub fn points_in(corner: Xy, size: (Int, Int)) -> List<Xy> {
