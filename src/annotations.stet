@@ -1,6 +1,7 @@
 // The red marks that explain the scene: who has just copied whom, and where the goats are going.
 import math { tau }
 import ./canvas { Canvas, Xy }
+import ./ceremony
 import ./day { Day }
 import ./figures
 import ./ink
@@ -44,12 +45,17 @@ pub fn draw_in_air(edit pen: Canvas, day: Day) {
   draw_stare(edit pen, day)
 }
 
-// Returns the place on the card that's this far up a borrower, who may be standing on the furniture
-// or riding in a three.
-fn on_figure(day: Day, who: Int, height: F64) -> Xy {
+// Returns the place on the card that's this far up a borrower, who may be standing on the
+// furniture, riding in a three or on the roof of their house.
+pub fn on_figure(day: Day, who: Int, height: F64) -> Xy {
   at = day.looks[who].at
-  level = if who == lore.goats { 0 } else { day.crowd.level_of(who) }
-  above(at, F64(at.height()) + figures.storey * F64(level) + height)
+  lift = if who == lore.goats {
+    ceremony.goats_height(day)
+  } else {
+    figures.storey * F64(day.crowd.level_of(who))
+  }
+
+  above(at, F64(at.height()) + lift + height)
 }
 
 fn draw_glances(edit pen: Canvas, day: Day) {

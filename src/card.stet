@@ -1,6 +1,8 @@
 // One whole frame: the safety card, with the hall in the middle of it.
 import ./borrower { Borrower }
 import ./canvas { Canvas }
+import ./ceremony
+import ./closeup
 import ./day { Day }
 import ./footer
 import ./ink
@@ -27,15 +29,30 @@ pub fn blank(width: Size) -> Canvas {
   lettering.write(edit pen, "Please study this card", (20, 42), 13, ink.sky)
   lettering.write(edit pen, "Do not eat this card", (1900, 42), 13, ink.sky, :right)
 
-  (left, top) = scenery.top_left
-  (right, bottom) = scenery.bottom_right
-  pen.rectangle((left - 3, top - 3), (right - left + 6, bottom - top + 6), ink.navy, 4)
+  mount(edit pen)
   pen.clipped(scenery.top_left, scenery.bottom_right, (edit view) => scenery.draw(edit view))
   pen
 }
 
+// Draws the dark ground that shows as a rim around the hall's window.
+fn mount(edit pen: Canvas) {
+  (left, top) = scenery.top_left
+  (right, bottom) = scenery.bottom_right
+  pen.rectangle((left - 3, top - 3), (right - left + 6, bottom - top + 6), ink.navy, 4)
+}
+
 pub fn frame(take pen: Canvas, day: Day, followed: Borrower? = none) -> Canvas {
-  pen.clipped(scenery.top_left, scenery.bottom_right, (edit view) => stage.draw(edit view, day))
+  pen.clipped(scenery.top_left, scenery.bottom_right, (edit view) => {
+    if followed is some(who) {
+      // The blank card's ordinary view mustn't show through at the edges.
+      mount(edit view)
+      closeup.draw(edit view, day, who)
+    } else {
+      stage.draw(edit view, day)
+      ceremony.stamp(edit view, day)
+    }
+  })
+
   panels.draw(edit pen, day, followed)
   footer.draw(edit pen, day, followed else lore.goats)
   pen

@@ -1,7 +1,8 @@
 // The manager, and what happens at closing time. In the event of a mortgage, keys drop from the
 // ceiling. Approved goats also get a house, and refused ones get the manager's plant.
 import math { pi, tau }
-import ./canvas { Canvas, Placement, rgb }
+import ./borrower { Borrower }
+import ./canvas { Canvas, Color, Placement, Xy, rgb }
 import ./clock
 import ./crowd { Party }
 import ./day { Day }
@@ -131,11 +132,41 @@ pub fn stamp(edit pen: Canvas, day: Day) {
   }
 
   is_approved = day.verdict() else return
-  (word, color) = if is_approved { ("Approved", ink.green) } else { ("Refused", ink.red) }
-  scale = 1.3 - 0.3 * progress(day, 0, 5)
-  pen.place(Placement { at: (585, 205), scale, turn: -tau / 50 }, (edit mark) => {
-    mark.rectangle((-225, -56), (450, 112), color, 16)
-    mark.rectangle((-217, -48), (434, 96), ink.white, 9)
+  (word, color) = wording(is_approved)
+  pen.place(landing(day, (585, 205)), (edit mark) => {
+    plate(edit mark, (450, 112), color)
     lettering.write(edit mark, word, (0, 27), 54, color, :center)
   })
+}
+
+// The stamp in a close-up, which says whose verdict it is.
+pub fn named_stamp(edit pen: Canvas, day: Day, who: Borrower, center: Xy) {
+  claim before lettering.write(_, shown, _, _, _, _) {
+    day.approvals is some(approved)
+      and (shown == borrower.name(who)
+        or shown == if approved[who] { "Approved" } else { "Refused" })
+  }
+
+  is_approved = day.verdict_on(who) else return
+  (word, color) = wording(is_approved)
+  pen.place(landing(day, center), (edit mark) => {
+    plate(edit mark, (350, 116), color)
+    lettering.write(edit mark, word, (0, 4), 42, color, :center)
+    lettering.write(edit mark, borrower.name(who), (0, 38), 20, color, :center)
+  })
+}
+
+fn wording(is_approved: Bool) -> (Str, Color) {
+  if is_approved { ("Approved", ink.green) } else { ("Refused", ink.red) }
+}
+
+// A stamp shrinks as it comes down.
+fn landing(day: Day, center: Xy) -> Placement {
+  Placement { at: center, scale: 1.3 - 0.3 * progress(day, 0, 5), turn: -tau / 50 }
+}
+
+fn plate(edit pen: Canvas, size: Xy, color: Color) {
+  (width, height) = size
+  pen.rectangle((-width / 2, -height / 2), size, color, 16)
+  pen.rectangle((8 - width / 2, 8 - height / 2), (width - 16, height - 16), ink.white, 9)
 }

@@ -161,3 +161,23 @@ test "nobody else can be followed, and asking to saves and removes nothing" with
     expect run_command("--help").stdout.contains("--follow WHO")
   })
 }
+
+test "a followed film and a followed still have the usual names, and show that borrower"
+    with scenarios {
+  set_time_limit(120s)
+  with_tool(() => {
+    last = Day.until(3, clock.last)
+    film = run_command("--follow 264 --every 280 --width 320 --out film")
+    expect film.exit_code == 0
+    expect film.stdout == "{minutes.report(last)}\n{dossier.report(last, 264)}"
+    expect io.list_names("film") == List.filled_by(5, number => "frame-000{number}.ppm")
+    expect read_file_bytes("film/frame-0004.ppm") == card.frame(card.blank(320), last, 264).ppm()
+
+    five = Day.until(3, 960)
+    still = run_command("--follow 56 --tick 960 --width 640 --out still")
+    expect still.exit_code == 0
+    expect still.stdout == "{minutes.report(five)}\n{dossier.report(five, 56)}"
+    expect io.list_names("still") == ["tick-0960.ppm"]
+    expect read_file_bytes("still/tick-0960.ppm") == card.frame(card.blank(640), five, 56).ppm()
+  })
+}

@@ -2,15 +2,51 @@
 import ./borrower { Borrower }
 import ./canvas { Canvas, Color, Placement, Xy, rgb }
 import ./card
+import ./ceremony
 import ./day { Day }
 import ./ink
 import ./lettering { Align }
+import ./scenery
 
 // Returns a frame with a pixel to each unit of the card's layout. It lacks the unchanging scenery.
 pub fn frame_of(day: Day) -> Canvas { card.frame(Canvas.new(1920, 1080, 1), day) }
 
 pub fn frame_following(day: Day, who: Borrower) -> Canvas {
   card.frame(Canvas.new(1920, 1080, 1), day, who)
+}
+
+// Where a borrower's own feet are in the ordinary view, and how many pixels go to their centimetre.
+pub data Stand { feet: Xy, scale: F64 }
+
+pub fn Stand.point(self, right: F64, up: F64) -> Xy {
+  (@feet.0 + right * @scale, @feet.1 - up * @scale)
+}
+
+// Returns every borrower's, by number.
+pub fn stands(day: Day) -> List<Stand> {
+  at = day.goats.at
+  goats = Stand {
+    feet: scenery.above(at, F64(at.height()) + ceremony.goats_height(day)),
+    scale: scenery.standing_at(at).scale,
+  }
+
+  var all = List.filled(271, goats)
+  for party in day.crowd.parties() {
+    for level, who in party.members.list() {
+      all[who] = Stand {
+        feet: scenery.above(party.at, F64(party.at.height() + 84 * level)),
+        scale: scenery.standing_at(party.at).scale,
+      }
+    }
+  }
+
+  all
+}
+
+// Returns two corners of a box that holds a borrower in any pose, with their bubble.
+pub fn Stand.extent(self, who: Int) -> (Xy, Xy) {
+  (reach, height) = if who == 0 { (210.0, 460.0) } else { (105.0, 220.0) }
+  (@point(-reach, height), @point(reach, -5))
 }
 
 // Returns the middle of each pixel in a box.
@@ -61,7 +97,7 @@ pub fn says(
 }
 
 // Where a stroke covers all but a sliver of a pixel, rounding can leave it a shade off.
-fn is_close(one: Color, other: Color) -> Bool {
+pub fn is_close(one: Color, other: Color) -> Bool {
   [0, 8, 16].all(shift => (Int(one.rgb >> shift & 255) - Int(other.rgb >> shift & 255)).abs() <= 1)
 }
 

@@ -59,7 +59,6 @@ pub fn draw(edit pen: Canvas, day: Day) {
   }
 
   annotations.draw_in_air(edit pen, day)
-  ceremony.stamp(edit pen, day)
 }
 
 // Returns where to draw someone who stands here, on the furniture if there is any.

@@ -1,0 +1,119 @@
+import math { tau }
+import ./canvas { Placement }
+import ./card
+import ./reading { frame_following, points_in, says, stands }
+
+fn name_of(who: Int) -> Text {
+  if who == 0 { "The gentleman" } else { "Applicant {who}" }
+}
+
+// A card that's a third of the size has the hall at the same scale as a whole ordinary one.
+test "a close-up has the very pixels of an ordinary view that's three times as large" {
+  set_time_limit(120s)
+  (who, tick) = each((0, 0), (264, 20), (56, 959), (0, 1120))
+  day = Day.until(3, tick)
+  frame = card.frame(card.blank(640), day, who)
+  (x, y) = Camera.on(day, who).show((0, 0))
+  var ordinary = Canvas.new(640, 360, 1)
+  ordinary.place(Placement { at: (x / 3, y / 3) }, (edit hall) => {
+    scenery.draw(edit hall)
+    stage.draw(edit hall, day)
+  })
+
+  for (column, row) in points_in((440, 190), (107, 122)) {
+    expect reading.is_close(frame.color_at((3 * column, 3 * row)), ordinary.color_at((column, row)))
+  }
+}
+
+test "the caption has the borrower's name, and the time now" {
+  set_time_limit(120s)
+  (who, tick, time) =
+    each((0, 0, "09:00"), (208, 477, "12:58"), (7, 960, "17:00"), (0, 1120, "18:20"))
+  frame = frame_following(Day.until(3, tick), who)
+  expect says(frame, name_of(who), (304, 128), 22, ink.white, :left)
+  expect says(frame, time, (672, 128), 22, ink.sky, :right)
+}
+
+// Whether a line of the stamp, on either side of the window, has these words.
+fn is_stamped(
+  frame: Canvas,
+  words: Str,
+  line: F64,
+  size: F64,
+  scale: F64,
+  color: canvas.Color,
+) -> Bool {
+  turn = -tau / 50
+  [522.0, 1398.0].any(x => {
+    at = (x - line * scale * turn.sin(), 250 + line * scale * turn.cos())
+    says(frame, words, at, size * scale, color, turn: turn)
+  })
+}
+
+test "the stamp has the borrower's own verdict and name, from closing time to the end" {
+  set_time_limit(120s)
+  (seed, who, is_approved) =
+    each((3, 0, true), (3, 264, true), (3, 56, false), (11, 0, false), (11, 58, true))
+  var day = Day.until(u64(seed), clock.closing - 1)
+  for (tick, scale) in [(959, 1.3), (960, 1.3), (965, 1.0), (1120, 1.0)] {
+    while day.tick < tick { day.advance() }
+    frame = frame_following(day, who)
+    for (word, color, is_true) in [
+      ("Approved", ink.green, is_approved),
+      ("Refused", ink.red, not is_approved),
+    ] {
+      expect is_stamped(frame, word, 4, 42, scale, color) == (tick >= 960 and is_true)
+      expect is_stamped(frame, name_of(who), 38, 20, scale, color) == (tick >= 960 and is_true)
+    }
+  }
+}
+
+// Returns two corners of the box around what's drawn, to the nearest four pixels.
+fn inked_box(draw: fn(edit Canvas)) -> (Xy, Xy) {
+  var pen = Canvas.new(480, 270, 0.25), low: Xy = (1920, 1080), high: Xy = (0, 0)
+  draw(edit pen)
+  for (column, row) in points_in((0, 0), (480, 270)) {
+    (x, y) = (4 * column, 4 * row)
+    if pen.color_at((x, y)) == ink.white { continue }
+    low = (min(low.0, x - 2), min(low.1, y - 2))
+    high = (max(high.0, x + 2), max(high.1, y + 2))
+  }
+
+  expect low.0 < high.0
+  (low, high)
+}
+
+fn are_apart(one: (Xy, Xy), other: (Xy, Xy)) -> Bool {
+  ((left, top), (right, bottom)) = one
+  (low, high) = other
+  right <= low.0 or high.0 <= left or bottom <= low.1 or high.1 <= top
+}
+
+test "the stamp is whole, and clear of the caption, the manager and whoever is followed" {
+  set_time_limit(120s)
+  var day = Day.until(each(3, 11), clock.closing)
+  manager = inked_box((edit pen) => ceremony.manager(edit pen, day))
+  label = inked_box((edit pen) => caption(edit pen, day, 0))
+
+  // The stamp is at its largest as it first appears.
+  stamps = [522.0, 1398.0][..].map(x => {
+    inked_box((edit pen) => ceremony.named_stamp(edit pen, day, 0, (x, 250)))
+  })
+
+  for stamp in stamps {
+    (low, high) = stamp
+    expect low.0 > 276 and low.1 > 84 and high.0 < 1643 and are_apart(stamp, label)
+  }
+
+  while day.tick < clock.last {
+    for who, stand in stands(day) {
+      view = Camera.on(day, who)
+      stamp = stamps[Int(stamp_center(view).0 == 1398)]
+      for (low, high) in [stand.extent(who), manager] {
+        expect are_apart(stamp, (view.show(low), view.show(high)))
+      }
+    }
+
+    day.advance()
+  }
+}
