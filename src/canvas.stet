@@ -16,6 +16,14 @@ fn Color.channels(self) -> [F64; 3] {
 // moved.
 pub data Placement { at: Xy = (0, 0), scale: F64 = 1, is_mirrored: Bool = false, turn: F64 = 0 }
 
+// Returns where a point of the drawing is in the one around it.
+pub fn Placement.locate(self, point: Xy) -> Xy {
+  (x, y) = point
+  (cos, sin) = (@scale * @turn.cos(), @scale * @turn.sin())
+  flip = if @is_mirrored { -1.0 } else { 1.0 }
+  (@at.0 + flip * (x * cos - y * sin), @at.1 + x * sin + y * cos)
+}
+
 // Maps the coordinates of a drawing to pixels.
 data View { origin: Xy, across: Xy, down: Xy }
 
@@ -58,7 +66,7 @@ pub fn Canvas.color_at(self, point: Xy) -> Color {
   rgb(u32(@pixels[at]) << 16 | u32(@pixels[at + 1]) << 8 | u32(@pixels[at + 2]))
 }
 
-fn whole(x: F64) -> Int { x.floor().to_int() else panic("a coordinate isn't a number") }
+pub fn whole(x: F64) -> Int { x.floor().to_int() else panic("a coordinate isn't a number") }
 
 pub fn Canvas.place(edit self, placement: Placement, draw: fn(edit Canvas)) {
   outer = @view

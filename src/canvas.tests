@@ -41,3 +41,10 @@ test "a mirrored drawing is flipped, and a clipped one stays in its box" {
   canvas.clipped((0, 5), (1.5, 6.5), (edit pen) => pen.oval((5, 5), (50, 50), black))
   expect canvas.inked() == 5
 }
+
+test "a point is located where it's drawn" (turn: i8, is_mirrored: Bool) {
+  placement = Placement { at: (30, 34), scale: 2, is_mirrored, turn: F64(turn) / 10 }
+  var canvas = Canvas.new(64, 64, 1)
+  canvas.place(placement, (edit pen) => pen.oval((9, -5), (1, 1), black))
+  expect canvas.color_at(placement.locate((9, -5))) == black
+}

@@ -6,14 +6,16 @@ import ./ceremony
 import ./clock
 import ./day { Day }
 import ./ink
+import ./layout { Area }
 import ./lettering
 import ./scenery
 import ./stage
+import ./tags { Tag }
 
 // The caption and the stamp keep to the top of the window. The hall has so much wall above it that
 // the borrower is never higher than the middle.
-const caption_corner: Xy = (288, 94)
-const caption_size: Xy = (400, 46)
+const caption_area = Area { left: 288, top: 94, right: 688, bottom: 140 }
+const largest_stamp: Xy = (480, 210)
 
 pub fn draw(edit pen: Canvas, day: Day, who: Borrower) {
   view = Camera.on(day, who)
@@ -22,8 +24,18 @@ pub fn draw(edit pen: Canvas, day: Day, who: Borrower) {
     stage.draw(edit hall, day)
   })
 
+  // The strings go under everything that has to be read.
+  tag = Tag(day, view, who, fixtures(day, view))
+  tag.draw_string(edit pen)
   ceremony.named_stamp(edit pen, day, who, stamp_center(view))
   caption(edit pen, day, who)
+  tag.draw(edit pen)
+}
+
+// Returns the areas that are spoken for before any label is placed.
+fn fixtures(day: Day, view: Camera) -> List<Area> {
+  if day.approvals is none { return [caption_area] }
+  [caption_area, Area.around(stamp_center(view), largest_stamp)]
 }
 
 // The stamp lands on the side that's away from the manager and the clock.
@@ -32,9 +44,9 @@ fn stamp_center(view: Camera) -> Xy {
 }
 
 fn caption(edit pen: Canvas, day: Day, who: Borrower) {
-  (left, top) = caption_corner
-  pen.rectangle(caption_corner, caption_size, ink.navy, 8)
+  (left, top) = (F64(caption_area.left), F64(caption_area.top))
+  pen.rectangle((left, top), caption_area.size(), ink.navy, 8)
   lettering.write(edit pen, borrower.name(who), (left + 16, top + 34), 22, ink.white)
   time = clock.time_text(day.tick)
-  lettering.write(edit pen, time, (left + caption_size.0 - 16, top + 34), 22, ink.sky, :right)
+  lettering.write(edit pen, time, (F64(caption_area.right) - 16, top + 34), 22, ink.sky, :right)
 }

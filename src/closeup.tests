@@ -102,6 +102,8 @@ test "the stamp is whole, and clear of the caption, the manager and whoever is f
 
   for stamp in stamps {
     (low, high) = stamp
+    kept = Area.around((if low.0 < 960 { 522 } else { 1398 }, 250), largest_stamp)
+    expect kept.holds(Area.around(canvas.between(low, high, 0.5), (high.0 - low.0, high.1 - low.1)))
     expect low.0 > 276 and low.1 > 84 and high.0 < 1643 and are_apart(stamp, label)
   }
 
@@ -115,5 +117,61 @@ test "the stamp is whole, and clear of the caption, the manager and whoever is f
     }
 
     day.advance()
+  }
+}
+
+fn is_readable(frame: Canvas, tag: Tag) -> Bool {
+  (x, y) = tag.area.center()
+  says(frame, if tag.who == 0 { "The gentleman" } else { "{tag.who}" }, (x, y + 11), 22, ink.navy)
+}
+
+fn own_tag(day: Day, who: Int) -> Tag {
+  view = Camera.on(day, who)
+  Tag(day, view, who, fixtures(day, view))
+}
+
+fn check_own_tag(day: Day, who: Int) {
+  (frame, tag) = (frame_following(day, who), own_tag(day, who))
+  expect is_readable(frame, tag)
+  expect frame.color_at((F64(tag.area.left) + 8, tag.area.center().1)) == ink.orange
+  if who == 0 { return }
+  for eighth in 0..8 {
+    angle = tau * F64(eighth) / 8
+    on_ring = (tag.head.0 + tag.radius * angle.cos(), tag.head.1 + tag.radius * angle.sin())
+    expect frame.color_at(on_ring) == ink.orange
+  }
+}
+
+test "anyone's tag can be read at any moment, and their ring is unbroken" (
+  seed: u64,
+  tick: clock.Tick,
+  who: Borrower,
+) {
+  set_time_limit(120s)
+  check_own_tag(Day.until(seed, tick), who)
+}
+
+test "the goats' tag can be read at the door, under the stamp and behind the house" {
+  set_time_limit(120s)
+  check_own_tag(Day.until(3, each(0, 960, 1040)), 0)
+}
+
+test "each tag is level with its owner's head and beside it, and rings nobody else in a three" {
+  set_time_limit(120s)
+  day = Day.until(each(3, 11), each(0, 700, 960, 1120))
+  all = stands(day)
+  for who, stand in all {
+    (tag, view) = (own_tag(day, who), Camera.on(day, who))
+    (x, y) = tag.area.center()
+    gap = (x - tag.head.0).abs() - tag.area.size().0 / 2
+    expect y.is_near(tag.head.1, 1) and tag.radius < gap < 500 * stand.scale
+    if who == 0 { continue }
+    for party in day.crowd.parties() {
+      if not party.members.list().has(who) { continue }
+      for member in party.members.list() {
+        level = view.show(all[member].point(0, 148)).1
+        expect ((level - tag.head.1).abs() < tag.radius) == (member == who)
+      }
+    }
   }
 }

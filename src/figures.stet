@@ -38,14 +38,20 @@ pub data Pose {
 // How much higher each of a three is than the one below.
 pub const storey = 84.0
 
+const head_above_hips: Xy = (2, -78)
+
 pub fn applicant(edit pen: Canvas, outfit: Outfit, pose: Pose) {
   legs(edit pen, outfit, pose)
-  lean = if pose.doing.has(:butt) { 0.62 + 0.14 * (pose.beat * 0.9).sin() } else { 0.0 }
-  pen.place(
-    Placement { at: (0, -70), turn: if pose.is_steady { lean / 3 } else { lean } },
-    (edit hips) => upper_body(edit hips, outfit, pose),
-  )
+  pen.place(hips_of(pose), (edit hips) => upper_body(edit hips, outfit, pose))
 }
+
+fn hips_of(pose: Pose) -> Placement {
+  lean = if pose.doing.has(:butt) { 0.62 + 0.14 * (pose.beat * 0.9).sin() } else { 0.0 }
+  Placement { at: (0, -70), turn: if pose.is_steady { lean / 3 } else { lean } }
+}
+
+// Returns the middle of the head, which moves as they lean.
+pub fn face_at(pose: Pose) -> Xy { hips_of(pose).locate(head_above_hips) }
 
 fn legs(edit pen: Canvas, outfit: Outfit, pose: Pose) {
   for side in [-1.0, 1.0] {
@@ -77,7 +83,7 @@ fn upper_body(edit pen: Canvas, outfit: Outfit, pose: Pose) {
   ball(edit pen, back_arm[2], (5, 5), outfit.skin)
   slab(edit pen, (-17, -56), (34, 60), outfit.jacket, 9)
   pen.fill([(-5, -56), (11, -56), (3, -32)], ink.white)
-  pen.place(Placement { at: (2, -78) }, (edit neck) => head(edit neck, outfit, pose))
+  pen.place(Placement { at: head_above_hips }, (edit neck) => head(edit neck, outfit, pose))
   limb(edit pen, front_arm, 10, outfit.jacket)
 
   sheet = if pose.doing.has(:eat_form) {

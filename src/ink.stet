@@ -10,6 +10,7 @@ pub const cream = rgb(0xf8f5ec)
 pub const sky = rgb(0xdcebf2)
 pub const slate = rgb(0x7b8ba0)
 pub const yellow = rgb(0xffc81e)
+pub const orange = rgb(0xff9a2e)
 pub const gold = rgb(0xd9ad4a)
 pub const leaf = rgb(0x4aa85a)
 pub const wood = rgb(0xa9764f)

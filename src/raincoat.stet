@@ -14,20 +14,27 @@ const horn = rgb(0xc9a877)
 const lining = rgb(0xd9990a)
 
 pub fn draw(edit pen: Canvas, pose: Pose) {
-  sway = if pose.stance is :walking { 0.05 * (pose.beat * 0.4).sin() } else { 0.0 }
-  lean = if pose.doing.has(:butt) { 0.42 } else if pose.doing.has(:graze) { 0.1 } else { sway }
   legs(
     edit pen,
     bottom_fur,
     if pose.stance is :walking { 9 * (pose.beat * 0.9).sin() } else { 0.0 },
   )
-  pen.place(Placement { at: (0, -30), turn: lean }, (edit hem) => {
+  pen.place(hem_of(pose), (edit hem) => {
     hem.place(Placement { at: (0, 30) }, (edit body) => {
       if pose.doing.has(:stack) { open_coat(edit body) } else { closed_coat(edit body, pose) }
       top_goat(edit body, pose)
     })
   })
 }
+
+fn hem_of(pose: Pose) -> Placement {
+  sway = if pose.stance is :walking { 0.05 * (pose.beat * 0.4).sin() } else { 0.0 }
+  lean = if pose.doing.has(:butt) { 0.42 } else if pose.doing.has(:graze) { 0.1 } else { sway }
+  Placement { at: (0, -30), turn: lean }
+}
+
+// Returns the middle of the top goat's head, which moves as they lean.
+pub fn face_at(pose: Pose) -> Xy { hem_of(pose).locate((2, 30 - eye_level)) }
 
 fn legs(edit pen: Canvas, fur: Color, swing: F64) {
   for i, x in [-28.0, -15.0, 13.0, 26.0] {

@@ -1,5 +1,6 @@
 // Everything in the hall that changes or can be walked behind, drawn from the back to the front.
 import ./annotations
+import ./borrower { Borrower }
 import ./canvas { Canvas, Placement }
 import ./ceremony
 import ./clock
@@ -70,6 +71,21 @@ fn shadow(edit pen: Canvas, radius: F64) {
   pen.oval((0, 0), (radius, radius * 0.35), ink.navy.faded(0.16))
 }
 
+fn applicant_pose(day: Day, party: Party, level: Int, who: crowd.Number) -> Pose {
+  Pose {
+    doing: day.looks[who].doing,
+    stance: if level > 0 { :riding } else if party.is_walking { :walking } else { :standing },
+    beat: F64(day.tick + 3 * who),
+    bites: day.manner(who).bites,
+    is_steady: party.members is :three(..),
+    is_nervous: day.census.borrowers[who].size() == 0,
+  }
+}
+
+fn seat_at(party: Party, level: Int) -> Placement {
+  Placement { at: (0, -figures.storey * F64(level)), is_mirrored: party.faces_left }
+}
+
 fn draw_party(edit pen: Canvas, day: Day, party: Party) {
   // Each figure is drawn doing what onlookers see that very applicant do.
   claim before figures.applicant(_, worn, shown) {
@@ -82,18 +98,8 @@ fn draw_party(edit pen: Canvas, day: Day, party: Party) {
 
   pen.place(footing(party.at), (edit foot) => {
     shadow(edit foot, 30)
-    members = party.members.list()
-    for level, who in reverse members {
-      pose = Pose {
-        doing: day.looks[who].doing,
-        stance: if level > 0 { :riding } else if party.is_walking { :walking } else { :standing },
-        beat: F64(day.tick + 3 * who),
-        bites: day.manner(who).bites,
-        is_steady: members.size > 1,
-        is_nervous: day.census.borrowers[who].size() == 0,
-      }
-
-      seat = Placement { at: (0, -figures.storey * F64(level)), is_mirrored: party.faces_left }
+    for level, who in reverse party.members.list() {
+      (pose, seat) = (applicant_pose(day, party, level, who), seat_at(party, level))
       foot.place(seat, (edit hips) => figures.applicant(edit hips, figures.outfit(who), pose))
       if pose.doing.has(:bleat) {
         crown = Placement { at: (0, seat.at.1 - 172) }
@@ -105,27 +111,32 @@ fn draw_party(edit pen: Canvas, day: Day, party: Party) {
   })
 }
 
-fn draw_goats(edit pen: Canvas, day: Day) {
-  claim before raincoat.draw(_, shown) {
-    not day.looks.is_empty() and shown.doing == day.looks[lore.goats].doing
-  }
-
-  pose = Pose {
+fn goats_pose(day: Day) -> Pose {
+  Pose {
     doing: day.looks[lore.goats].doing,
     stance: if day.goats.route.is_empty() { :standing } else { :walking },
     beat: F64(day.tick),
     bites: day.goats.bites,
   }
+}
 
+fn goats_body(day: Day) -> Placement {
+  Placement {
+    at: (0, -ceremony.goats_height(day)),
+    is_mirrored: day.goats.faces_left,
+    scale: goats_scale,
+  }
+}
+
+fn draw_goats(edit pen: Canvas, day: Day) {
+  claim before raincoat.draw(_, shown) {
+    not day.looks.is_empty() and shown.doing == day.looks[lore.goats].doing
+  }
+
+  pose = goats_pose(day)
   pen.place(footing(day.goats.at), (edit foot) => {
     shadow(edit foot, 70)
-    body = Placement {
-      at: (0, -ceremony.goats_height(day)),
-      is_mirrored: day.goats.faces_left,
-      scale: goats_scale,
-    }
-
-    foot.place(body, (edit hooves) => {
+    foot.place(goats_body(day), (edit hooves) => {
       raincoat.draw(edit hooves, pose)
       if ceremony.has_plant_been_taken(day) {
         hooves.place(
@@ -140,4 +151,19 @@ fn draw_goats(edit pen: Canvas, day: Day) {
       foot.place(mouth, (edit air) => figures.bubble(edit air, "Maa"))
     }
   })
+}
+
+// Returns where a borrower's face is drawn, how large, and whether it's turned to the left.
+pub fn face_of(day: Day, who: Borrower) -> Placement {
+  (body, face) = if who == lore.goats {
+    (goats_body(day), raincoat.face_at(goats_pose(day)))
+  } else {
+    party = day.crowd.parties().first_where(each => each.members.list().has(who))
+      else panic("every applicant is in a queue")
+    level = day.crowd.level_of(who)
+    (seat_at(party, level), figures.face_at(applicant_pose(day, party, level, who)))
+  }
+
+  foot = footing(day.looks[who].at)
+  Placement { ..body, at: foot.locate(body.locate(face)), scale: foot.scale * body.scale }
 }

@@ -94,3 +94,34 @@ test "someone who never learned to bleat doesn't say Maa for those beneath them"
 
   expect carried > 0
 }
+
+test "each face is found where it's drawn, however its owner leans or rides" {
+  set_time_limit(120s)
+  day = Day.until(3, 800)
+  var leaning = 0
+  for party in day.crowd.parties() {
+    (picture, foot) = (close_up(day, party), footing(party.at))
+    for level, who in party.members.list() {
+      face = face_of(day, who)
+      (x, y) = ((face.at.0 - foot.at.0) / foot.scale, (face.at.1 - foot.at.1) / foot.scale)
+      expect 125 < -y - 84 * F64(level) < 150 and face.is_mirrored == party.faces_left
+      expect area_of(picture, figures.outfit(who).skin, (130 + x, 460 + y), (40, 40)) > 160
+      leaning += Int(x.abs() > 30)
+    }
+  }
+
+  expect leaning > 0
+}
+
+// The goats walk in, butt someone from a sofa, and jump onto their roof.
+test "the top goat's face is found where it's drawn" {
+  day = Day.until(3, each(5, 480, 1056))
+  (x, y) = face_of(day, lore.goats).at
+  var pen = Canvas.new(60, 60, 1)
+  pen.place(
+    Placement { at: (30 - 3 * x, 30 - 3 * y), scale: 3 },
+    (edit view) => draw_goats(edit view, day),
+  )
+  expect area_of(pen, canvas.rgb(0xfff0a8), (0, 15), (30, 30)) > 30
+  expect area_of(pen, canvas.rgb(0xfff0a8), (30, 15), (30, 30)) > 30
+}

@@ -1,0 +1,70 @@
+// The tags that say who is who in a close-up. Each is on a string that leads to its owner's head.
+import math { tau }
+import ./borrower { Borrower }
+import ./camera { Camera }
+import ./canvas { Canvas, Xy }
+import ./day { Day }
+import ./ink
+import ./layout { Area }
+import ./lettering
+import ./lore
+import ./stage
+
+const letter_size = 22.0
+
+// The part of the hall's window that a label may be in.
+pub const room = Area { left: 288, top: 96, right: 1632, bottom: 928 }
+
+// `head` and `radius` are those of a circle on the card, around its owner's head.
+pub data Tag { who: Borrower, area: Area, head: Xy, radius: F64 }
+
+fn text_for(who: Borrower) -> Text {
+  if who == lore.goats { borrower.name(who) } else { "{who}" }
+}
+
+// Hangs a tag level with its owner's head, behind their back if there's room.
+pub fn Tag.new(day: Day, view: Camera, who: Borrower, taken: [Area]) -> Tag {
+  claim result.who == who and every other in taken { result.area.is_clear_of(other) }
+
+  face = stage.face_of(day, who)
+  (head, scale) = (view.show(face.at), camera.zoom * face.scale)
+  size = (lettering.width_of(text_for(who), letter_size) + 34, 48.0)
+
+  // The tag is beyond the reach of a flapping sleeve.
+  (radius, reach) = if who == lore.goats { (56.0, 125.0) } else { (33.0, 70.0) }
+  back = if face.is_mirrored { 1.0 } else { -1.0 }
+  choices = [back, -back][..].filter_map(side => {
+    wanted = Area.around((head.0 + side * (reach * scale + size.0 / 2), head.1), size)
+    spot = try layout.nearest_free(wanted, room, taken)
+    (spot, spot.squared_distance(wanted))
+  })
+
+  (area, _) = choices.min_by(((_, moved)) => moved) else panic("the window is full of labels")
+  Tag { who, area, head, radius: radius * scale }
+}
+
+// Draws the string, and the ring that it's tied to. Nobody needs a ring to pick out the goats.
+pub fn Tag.draw_string(self, edit pen: Canvas) {
+  from = @area.center()
+  angle = (from.1 - @head.1).atan2(from.0 - @head.0)
+  ring = pen.arc(@head, (@radius, @radius), angle, angle + tau)
+  path: List<Xy> = if @who == lore.goats { [from, ring[0]] } else { [from] + ring }
+  pen.line(path, 10, ink.navy)
+  pen.line(path, 6, ink.orange)
+}
+
+pub fn Tag.draw(self, edit pen: Canvas) {
+  (left, top) = (F64(@area.left), F64(@area.top))
+  (width, height) = @area.size()
+  pen.rectangle((left + 1, top + 1), (width - 2, height - 2), ink.navy, 12)
+  pen.rectangle((left + 4, top + 4), (width - 8, height - 8), ink.orange, 9)
+  (x, y) = @area.center()
+  lettering.write(
+    edit pen,
+    text_for(@who),
+    (x, y + letter_size / 2),
+    letter_size,
+    ink.navy,
+    :center,
+  )
+}
