@@ -1,9 +1,11 @@
 // The red marks that explain the scene: who has just copied whom, and where the goats are going.
 import math { tau }
+import ./borrower { Borrower }
 import ./canvas { Canvas, Xy }
 import ./ceremony
 import ./day { Day }
 import ./figures
+import ./habits { Habit }
 import ./ink
 import ./lore
 import ./scenery { above, standing_at }
@@ -13,13 +15,13 @@ import ./sight
 const arrow_ticks = 8
 const stain_ticks = 45
 
-data Conversion { who: Int, age: Int, teacher: Int }
+data Conversion { who: Int, habit: Habit, age: Int, teacher: Int }
 
 fn recent_conversions(day: Day, ticks: Int) -> List<Conversion> {
-  day.lore.origins.filter_map(((who, _), origin) => {
+  day.lore.origins.filter_map(((who, habit), origin) => {
     age = day.tick - origin.tick
     if age >= ticks { return none }
-    Conversion { who, age, teacher: try origin.sighting?.teacher }
+    Conversion { who, habit, age, teacher: try origin.sighting?.teacher }
   })
 }
 
@@ -39,8 +41,8 @@ pub fn draw_on_floor(edit pen: Canvas, day: Day) {
   })
 }
 
-pub fn draw_in_air(edit pen: Canvas, day: Day) {
-  draw_glances(edit pen, day)
+pub fn draw_in_air(edit pen: Canvas, day: Day, followed: Borrower?) {
+  draw_glances(edit pen, day, followed)
   draw_heading(edit pen, day)
   draw_stare(edit pen, day)
 }
@@ -58,14 +60,37 @@ pub fn on_figure(day: Day, who: Int, height: F64) -> Xy {
   above(at, F64(at.height()) + lift + height)
 }
 
-fn draw_glances(edit pen: Canvas, day: Day) {
-  for conversion in recent_conversions(day, arrow_ticks) {
-    (source, to) = (on_figure(day, conversion.teacher, 175), on_figure(day, conversion.who, 180))
+// An arrow of imitation, which is pulled toward `control`.
+pub data Glance { teacher: Int, learner: Int, habit: Habit, from: Xy, control: Xy, to: Xy }
 
-    // An arrow from the goats starts a little way off, so as not to hide what they're doing.
-    from = canvas.between(source, to, if conversion.teacher == lore.goats { 0.35 } else { 0.0 })
-    middle = canvas.between(from, to, 0.5)
-    ink.arrow(edit pen, from, (middle.0, middle.1 - 12 - (to.0 - from.0).abs() / 4), to, 4.2)
+// Returns the arrows of this moment. If someone is followed, it's just those to or from them.
+pub fn glances(day: Day, followed: Borrower?) -> List<Glance> {
+  claim every glance in result {
+    day.lore.origin(glance.learner, glance.habit) is some(origin)
+      and origin.sighting?.teacher == glance.teacher
+      and day.tick - origin.tick < 8
+      and (followed is none or followed == glance.teacher or followed == glance.learner)
+  }
+
+  recent_conversions(day, arrow_ticks)
+    .filter(each => followed is none or followed == each.teacher or followed == each.who)
+    .map(conversion => glance_of(day, conversion))
+}
+
+fn glance_of(day: Day, conversion: Conversion) -> Glance {
+  Conversion { who, habit, teacher, .. } = conversion
+  (source, to) = (on_figure(day, teacher, 175), on_figure(day, who, 180))
+
+  // An arrow from the goats starts a little way off, so as not to hide what they're doing.
+  from = canvas.between(source, to, if teacher == lore.goats { 0.35 } else { 0.0 })
+  middle = canvas.between(from, to, 0.5)
+  control = (middle.0, middle.1 - 12 - (to.0 - from.0).abs() / 4)
+  Glance { teacher, learner: who, habit, from, control, to }
+}
+
+fn draw_glances(edit pen: Canvas, day: Day, followed: Borrower? = none) {
+  for glance in glances(day, followed) {
+    ink.arrow(edit pen, glance.from, glance.control, glance.to, 4.2)
   }
 }
 

@@ -1,5 +1,4 @@
 import ./clock
-import ./habits { Habit }
 import ./reading { area_of, frame_of }
 import ./sight
 
@@ -185,4 +184,22 @@ test "every stare is drawn, and only ever to someone whom the goats can see" {
   }
 
   expect stares >= 2
+}
+
+test "following someone leaves just the arrows that are to or from them" {
+  set_time_limit(120s)
+  day = Day.until(3, each(480, 740))
+  all = glances(day, none)
+  for who in 0..=270 {
+    own = all.filter(glance => glance.teacher == who or glance.learner == who)
+    var drawn = Canvas.new(192, 108, 0.1), expected = Canvas.new(192, 108, 0.1)
+    draw_in_air(edit drawn, day, who)
+    for glance in own {
+      ink.arrow(edit expected, glance.from, glance.control, glance.to, 4.2)
+    }
+
+    draw_heading(edit expected, day)
+    draw_stare(edit expected, day)
+    expect drawn.ppm() == expected.ppm() and own.size < all.size
+  }
 }

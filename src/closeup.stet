@@ -1,4 +1,5 @@
 // The hall's window while a borrower is followed.
+import ./annotations
 import ./borrower { Borrower }
 import ./camera { Camera }
 import ./canvas { Canvas, Xy }
@@ -8,6 +9,7 @@ import ./day { Day }
 import ./ink
 import ./layout { Area }
 import ./lettering
+import ./numbers { Number }
 import ./scenery
 import ./stage
 import ./tags { Tag }
@@ -21,15 +23,36 @@ pub fn draw(edit pen: Canvas, day: Day, who: Borrower) {
   view = Camera.on(day, who)
   pen.place(view.placement(), (edit hall) => {
     scenery.draw(edit hall)
-    stage.draw(edit hall, day)
+    stage.draw(edit hall, day, who)
   })
 
   // The strings go under everything that has to be read.
-  tag = Tag(day, view, who, fixtures(day, view))
-  tag.draw_string(edit pen)
+  labels = Labels(day, view, who)
+  for number in labels.numbers { number.draw_string(edit pen) }
+  labels.own.draw_string(edit pen)
   ceremony.named_stamp(edit pen, day, who, stamp_center(view))
   caption(edit pen, day, who)
-  tag.draw(edit pen)
+  for number in labels.numbers { number.draw(edit pen) }
+  labels.own.draw(edit pen)
+}
+
+data Labels { own: Tag, numbers: List<Number> }
+
+// Gives each label in turn the best place that's left.
+fn Labels.new(day: Day, view: Camera, who: Borrower) -> Labels {
+  arrows = annotations.glances(day, who)
+  var taken = fixtures(day, view) + arrows.map(arrow => numbers.arrowhead(view, arrow))
+  taken.push(tags.figure_area(day, view, who))
+
+  var labels = Labels { own: Tag(day, view, who, taken), numbers: [] }
+  taken.push(labels.own.area)
+  for arrow in arrows {
+    number = Number(view, arrow, taken)
+    taken.push(number.area)
+    labels.numbers.push(number)
+  }
+
+  labels
 }
 
 // Returns the areas that are spoken for before any label is placed.

@@ -17,7 +17,7 @@ test "a close-up has the very pixels of an ordinary view that's three times as l
   var ordinary = Canvas.new(640, 360, 1)
   ordinary.place(Placement { at: (x / 3, y / 3) }, (edit hall) => {
     scenery.draw(edit hall)
-    stage.draw(edit hall, day)
+    stage.draw(edit hall, day, who)
   })
 
   for (column, row) in points_in((440, 190), (107, 122)) {
@@ -125,13 +125,10 @@ fn is_readable(frame: Canvas, tag: Tag) -> Bool {
   says(frame, if tag.who == 0 { "The gentleman" } else { "{tag.who}" }, (x, y + 11), 22, ink.navy)
 }
 
-fn own_tag(day: Day, who: Int) -> Tag {
-  view = Camera.on(day, who)
-  Tag(day, view, who, fixtures(day, view))
-}
+fn labels_for(day: Day, who: Int) -> Labels { Labels(day, Camera.on(day, who), who) }
 
 fn check_own_tag(day: Day, who: Int) {
-  (frame, tag) = (frame_following(day, who), own_tag(day, who))
+  (frame, tag) = (frame_following(day, who), labels_for(day, who).own)
   expect is_readable(frame, tag)
   expect frame.color_at((F64(tag.area.left) + 8, tag.area.center().1)) == ink.orange
   if who == 0 { return }
@@ -161,7 +158,8 @@ test "each tag is level with its owner's head and beside it, and rings nobody el
   day = Day.until(each(3, 11), each(0, 700, 960, 1120))
   all = stands(day)
   for who, stand in all {
-    (tag, view) = (own_tag(day, who), Camera.on(day, who))
+    view = Camera.on(day, who)
+    tag = Tag(day, view, who, fixtures(day, view) + [tags.figure_area(day, view, who)])
     (x, y) = tag.area.center()
     gap = (x - tag.head.0).abs() - tag.area.size().0 / 2
     expect y.is_near(tag.head.1, 1) and tag.radius < gap < 500 * stand.scale
@@ -174,4 +172,47 @@ test "each tag is level with its owner's head and beside it, and rings nobody el
       }
     }
   }
+}
+
+// Returns the teacher, the learner and the step of each arrow that a close-up should have.
+fn arrows_due(day: Day, who: Int) -> List<(Int, Int, Int)> {
+  day.lore.origins.filter_map(((learner, habit), origin) => {
+    teacher = try origin.sighting?.teacher
+    if day.tick - origin.tick >= 8 or (who != teacher and who != learner) { return none }
+    (teacher, learner, Int(habit) + 1)
+  })
+}
+
+fn check_numbers(day: Day, who: Int) {
+  (frame, labels, due) = (frame_following(day, who), labels_for(day, who), arrows_due(day, who))
+  (view, all) = (Camera.on(day, who), stands(day))
+  expect is_readable(frame, labels.own) and labels.numbers.size == due.size
+  for i, (teacher, learner, step) in due {
+    Number { area, anchor, .. } = labels.numbers[i]
+    (x, y) = area.center()
+    expect says(frame, "{step}", (x, y + 9), 18, ink.white)
+    expect frame.color_at((x - 12, y)) == ink.red
+
+    // It's tied to a place between the two, and isn't far from there.
+    (from, to) = (view.show(all[teacher].feet).0, view.show(all[learner].feet).0)
+    expect min(from, to) - 1 < anchor.0 < max(from, to) + 1
+    expect (x - anchor.0).hypot(y - anchor.1) < 200
+  }
+}
+
+// The goats teach a crowd, 241 learns two steps from them at once, and 264 passes on the threes.
+test "each arrow's number can be read, however many there are" {
+  set_time_limit(120s)
+  (seed, tick, who) = each((3, 480, 0), (11, 476, 241), (11, 476, 0), (3, 337, 264), (3, 740, 264))
+  day = Day.until(u64(seed), tick)
+  expect arrows_due(day, who).size >= 2
+  check_numbers(day, who)
+}
+
+test "the numbers can be read for either party to the latest glance" (seed: u64, tick: clock.Tick) {
+  set_time_limit(120s)
+  day = Day.until(seed, max(tick, 100))
+  (learner, habit) = day.lore.origins.keys().last() else panic("the form is eaten by now")
+  check_numbers(day, learner)
+  if day.lore.origin(learner, habit)?.sighting is some(seen) { check_numbers(day, seen.teacher) }
 }

@@ -3,6 +3,9 @@ import ./canvas { Xy }
 
 pub data Area { left: Int, top: Int, right: Int, bottom: Int }
 
+// The part of the hall's window that a label may be in.
+pub const window = Area { left: 288, top: 96, right: 1632, bottom: 928 }
+
 pub fn Area.around(center: Xy, size: Xy) -> Area {
   (left, top) = (canvas.whole(center.0 - size.0 / 2), canvas.whole(center.1 - size.1 / 2))
   Area { left, top, right: left + canvas.whole(size.0), bottom: top + canvas.whole(size.1) }

@@ -39,7 +39,7 @@ fn things(day: Day) -> List<(Int, Thing)> {
   all
 }
 
-pub fn draw(edit pen: Canvas, day: Day) {
+pub fn draw(edit pen: Canvas, day: Day, followed: Borrower? = none) {
   scenery.clock(edit pen, clock.minutes_since_midnight(day.tick))
   ceremony.manager(edit pen, day)
   ceremony.draw_on_floor(edit pen, day)
@@ -59,7 +59,7 @@ pub fn draw(edit pen: Canvas, day: Day) {
     }
   }
 
-  annotations.draw_in_air(edit pen, day)
+  annotations.draw_in_air(edit pen, day, followed)
 }
 
 // Returns where to draw someone who stands here, on the furniture if there is any.

@@ -12,14 +12,19 @@ import ./stage
 
 const letter_size = 22.0
 
-// The part of the hall's window that a label may be in.
-pub const room = Area { left: 288, top: 96, right: 1632, bottom: 928 }
-
 // `head` and `radius` are those of a circle on the card, around its owner's head.
 pub data Tag { who: Borrower, area: Area, head: Xy, radius: F64 }
 
 fn text_for(who: Borrower) -> Text {
   if who == lore.goats { borrower.name(who) } else { "{who}" }
+}
+
+// Returns the area that has to be left clear for a borrower's head and body to be seen.
+pub fn figure_area(day: Day, view: Camera, who: Borrower) -> Area {
+  face = stage.face_of(day, who)
+  (width, above, below) = if who == lore.goats { (130.0, 55.0, 240.0) } else { (84.0, 42.0, 148.0) }
+  ((x, y), scale) = (view.show(face.at), camera.zoom * face.scale)
+  Area.around((x, y + (below - above) * scale / 2), (width * scale, (above + below) * scale))
 }
 
 // Hangs a tag level with its owner's head, behind their back if there's room.
@@ -35,7 +40,7 @@ pub fn Tag.new(day: Day, view: Camera, who: Borrower, taken: [Area]) -> Tag {
   back = if face.is_mirrored { 1.0 } else { -1.0 }
   choices = [back, -back][..].filter_map(side => {
     wanted = Area.around((head.0 + side * (reach * scale + size.0 / 2), head.1), size)
-    spot = try layout.nearest_free(wanted, room, taken)
+    spot = try layout.nearest_free(wanted, layout.window, taken)
     (spot, spot.squared_distance(wanted))
   })
 

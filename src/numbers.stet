@@ -1,0 +1,37 @@
+// The step's number on each arrow of a close-up.
+import ./annotations { Glance }
+import ./camera { Camera }
+import ./canvas { Canvas, Xy }
+import ./habits { Habit }
+import ./ink
+import ./layout { Area }
+import ./lettering
+
+// `anchor` is the middle of the arrow. A number that has had to move off it is tied back to it.
+pub data Number { habit: Habit, area: Area, anchor: Xy }
+
+// Returns the area that has to be left clear for an arrow's head to be seen.
+pub fn arrowhead(view: Camera, glance: Glance) -> Area {
+  Area.around(view.show(canvas.between(glance.to, glance.control, 0.1)), (44, 44))
+}
+
+pub fn Number.new(view: Camera, glance: Glance, taken: [Area]) -> Number {
+  claim result.habit == glance.habit and every other in taken { result.area.is_clear_of(other) }
+
+  anchor = view.show(canvas.curve(glance.from, glance.control, glance.to, 2)[1])
+  area = layout.nearest_free(Area.around(anchor, (38, 38)), layout.window, taken)
+    else panic("the window is full of labels")
+  Number { habit: glance.habit, area, anchor }
+}
+
+pub fn Number.draw_string(self, edit pen: Canvas) {
+  pen.line([@area.center(), @anchor], 6, ink.white)
+  pen.line([@area.center(), @anchor], 2.5, ink.red)
+}
+
+pub fn Number.draw(self, edit pen: Canvas) {
+  (x, y) = @area.center()
+  pen.oval((x, y), (19, 19), ink.white)
+  pen.oval((x, y), (16, 16), ink.red)
+  lettering.write(edit pen, "{Int(@habit) + 1}", (x, y + 9), 18, ink.white, :center)
+}
