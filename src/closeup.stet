@@ -6,6 +6,7 @@ import ./canvas { Canvas, Xy }
 import ./ceremony
 import ./clock
 import ./day { Day }
+import ./habits { Habit }
 import ./ink
 import ./layout { Area }
 import ./lettering
@@ -29,23 +30,35 @@ pub fn draw(edit pen: Canvas, day: Day, who: Borrower) {
   // The strings go under everything that has to be read.
   labels = Labels(day, view, who)
   for number in labels.numbers { number.draw_string(edit pen) }
-  labels.own.draw_string(edit pen)
+  for tag in labels.teachers { tag.draw_string(edit pen, ink.white) }
+  labels.own.draw_string(edit pen, ink.orange)
   ceremony.named_stamp(edit pen, day, who, stamp_center(view))
   caption(edit pen, day, who)
   for number in labels.numbers { number.draw(edit pen) }
-  labels.own.draw(edit pen)
+  for tag in labels.teachers { tag.draw(edit pen, ink.white) }
+  labels.own.draw(edit pen, ink.orange)
 }
 
-data Labels { own: Tag, numbers: List<Number> }
+data Labels { own: Tag, teachers: List<Tag>, numbers: List<Number> }
 
 // Gives each label in turn the best place that's left.
 fn Labels.new(day: Day, view: Camera, who: Borrower) -> Labels {
-  arrows = annotations.glances(day, who)
-  var taken = fixtures(day, view) + arrows.map(arrow => numbers.arrowhead(view, arrow))
-  taken.push(tags.figure_area(day, view, who))
+  claim result.own.who == who
+  claim every tag in result.teachers { has_just_taught(day, tag.who, who) }
 
-  var labels = Labels { own: Tag(day, view, who, taken), numbers: [] }
-  taken.push(labels.own.area)
+  arrows = annotations.glances(day, who)
+  teachers = Set.of(arrows.filter(arrow => arrow.learner == who).map(arrow => arrow.teacher)).keys()
+  var taken = fixtures(day, view) + arrows.map(arrow => numbers.arrowhead(view, arrow))
+  for owner in [who] + teachers { taken.push(tags.figure_area(day, view, owner)) }
+
+  var labels = Labels { own: Tag(day, view, who, taken), teachers: [], numbers: [] }
+  taken.extend([labels.own.area, labels.own.string_area()])
+  for teacher in teachers {
+    tag = Tag(day, view, teacher, taken)
+    taken.push(tag.area)
+    labels.teachers.push(tag)
+  }
+
   for arrow in arrows {
     number = Number(view, arrow, taken)
     taken.push(number.area)
@@ -53,6 +66,14 @@ fn Labels.new(day: Day, view: Camera, who: Borrower) -> Labels {
   }
 
   labels
+}
+
+spec fn has_just_taught(day: Day, teacher: Int, learner: Int) -> Bool {
+  any habit: Habit {
+    day.lore.origin(learner, habit) is some(origin)
+      and origin.sighting?.teacher == teacher
+      and day.tick - origin.tick < 8
+  }
 }
 
 // Returns the areas that are spoken for before any label is placed.

@@ -216,3 +216,65 @@ test "the numbers can be read for either party to the latest glance" (seed: u64,
   check_numbers(day, learner)
   if day.lore.origin(learner, habit)?.sighting is some(seen) { check_numbers(day, seen.teacher) }
 }
+
+// Checks a close-up's labels without drawing it. Returns how many teachers are out of view.
+fn check_labels(day: Day, who: Int) -> Int {
+  (labels, view) = (labels_for(day, who), Camera.on(day, who))
+  due = arrows_due(day, who).filter(((_, learner, _)) => learner == who).map(arrow => arrow.0)
+  expect labels.teachers.map(tag => tag.who).sorted() == Set.of(due).keys().sorted()
+
+  areas =
+    [labels.own.area] + labels.teachers.map(tag => tag.area) + labels.numbers.map(each => each.area)
+  for i, area in areas {
+    expect 276 < area.left and area.right < 1643 and 84 < area.top and area.bottom < 939
+    expect (fixtures(day, view) + areas[..i]).all(other => area.is_clear_of(other))
+  }
+
+  var out_of_view = 0
+  for tag in labels.teachers {
+    (x, y) = view.show(stage.face_of(day, tag.who).at)
+    expect tag.head == (x, y)
+    if 276 <= x <= 1643.9 and 84 <= y <= 939.9 { continue }
+    Area { left, top, right, bottom } = tag.area
+    expect (y < 84 and top == 96)
+      or (y > 939.9 and bottom == 928)
+      or (x < 276 and left == 288)
+      or (x > 1643.9 and right == 1632)
+    out_of_view += 1
+  }
+
+  out_of_view
+}
+
+test "a teacher is tagged just while their arrow lasts, and at the edge if they're out of view" {
+  set_time_limit(120s)
+  var day = Day.new(each(3, 11)), out_of_view = 0, read = 0
+  while day.tick < 970 {
+    day.advance()
+
+    // These are the first and the last tick of an arrow, and the one after it.
+    for (who, _), origin in day.lore.origins {
+      if day.tick - origin.tick is not 0 | 7 | 8 or who % 3 != 0 { continue }
+      beyond = check_labels(day, who)
+      out_of_view += beyond
+      if (beyond > 0 and out_of_view <= 3) or (day.tick == origin.tick and who == 264) {
+        frame = frame_following(day, who)
+        for tag in labels_for(day, who).teachers {
+          expect is_readable(frame, tag)
+          read += 1
+        }
+      }
+    }
+  }
+
+  expect out_of_view > 0 and read > 8
+}
+
+test "at any moment, every label has a place of its own, whoever is followed" (
+  seed: u64,
+  tick: clock.Tick,
+) {
+  set_time_limit(120s)
+  day = Day.until(seed, tick)
+  for who in 0..=270 { _ = check_labels(day, who) }
+}

@@ -2,12 +2,13 @@
 import math { tau }
 import ./borrower { Borrower }
 import ./camera { Camera }
-import ./canvas { Canvas, Xy }
+import ./canvas { Canvas, Color, Xy }
 import ./day { Day }
 import ./ink
 import ./layout { Area }
 import ./lettering
 import ./lore
+import ./scenery
 import ./stage
 
 const letter_size = 22.0
@@ -27,7 +28,18 @@ pub fn figure_area(day: Day, view: Camera, who: Borrower) -> Area {
   Area.around((x, y + (below - above) * scale / 2), (width * scale, (above + below) * scale))
 }
 
-// Hangs a tag level with its owner's head, behind their back if there's room.
+// Returns the strip along the window's edge that a head is beyond, or none if it's in view.
+fn edge_toward(head: Xy, size: Xy) -> Area? {
+  (window, width, height) = (layout.window, canvas.whole(size.0), canvas.whole(size.1))
+  if head.1 < scenery.top_left.1 { return Area { ..window, bottom: window.top + height } }
+  if head.1 > scenery.bottom_right.1 { return Area { ..window, top: window.bottom - height } }
+  if head.0 < scenery.top_left.0 { return Area { ..window, right: window.left + width } }
+  if head.0 > scenery.bottom_right.0 { return Area { ..window, left: window.right - width } }
+  none
+}
+
+// Hangs a tag level with its owner's head, behind their back if there's room. If they're out of
+// view, it's at the edge of the window.
 pub fn Tag.new(day: Day, view: Camera, who: Borrower, taken: [Area]) -> Tag {
   claim result.who == who and every other in taken { result.area.is_clear_of(other) }
 
@@ -38,9 +50,10 @@ pub fn Tag.new(day: Day, view: Camera, who: Borrower, taken: [Area]) -> Tag {
   // The tag is beyond the reach of a flapping sleeve.
   (radius, reach) = if who == lore.goats { (56.0, 125.0) } else { (33.0, 70.0) }
   back = if face.is_mirrored { 1.0 } else { -1.0 }
+  room = edge_toward(head, size) else layout.window
   choices = [back, -back][..].filter_map(side => {
     wanted = Area.around((head.0 + side * (reach * scale + size.0 / 2), head.1), size)
-    spot = try layout.nearest_free(wanted, layout.window, taken)
+    spot = try layout.nearest_free(wanted, room, taken)
     (spot, spot.squared_distance(wanted))
   })
 
@@ -48,21 +61,27 @@ pub fn Tag.new(day: Day, view: Camera, who: Borrower, taken: [Area]) -> Tag {
   Tag { who, area, head, radius: radius * scale }
 }
 
+pub fn Tag.string_area(self) -> Area {
+  from = @area.center()
+  size = ((from.0 - @head.0).abs(), (from.1 - @head.1).abs() + 10)
+  Area.around(canvas.between(from, @head, 0.5), size)
+}
+
 // Draws the string, and the ring that it's tied to. Nobody needs a ring to pick out the goats.
-pub fn Tag.draw_string(self, edit pen: Canvas) {
+pub fn Tag.draw_string(self, edit pen: Canvas, color: Color) {
   from = @area.center()
   angle = (from.1 - @head.1).atan2(from.0 - @head.0)
   ring = pen.arc(@head, (@radius, @radius), angle, angle + tau)
   path: List<Xy> = if @who == lore.goats { [from, ring[0]] } else { [from] + ring }
   pen.line(path, 10, ink.navy)
-  pen.line(path, 6, ink.orange)
+  pen.line(path, 6, color)
 }
 
-pub fn Tag.draw(self, edit pen: Canvas) {
+pub fn Tag.draw(self, edit pen: Canvas, color: Color) {
   (left, top) = (F64(@area.left), F64(@area.top))
   (width, height) = @area.size()
   pen.rectangle((left + 1, top + 1), (width - 2, height - 2), ink.navy, 12)
-  pen.rectangle((left + 4, top + 4), (width - 8, height - 8), ink.orange, 9)
+  pen.rectangle((left + 4, top + 4), (width - 8, height - 8), color, 9)
   (x, y) = @area.center()
   lettering.write(
     edit pen,
