@@ -120,8 +120,10 @@ fn Clip.within(self, other: Clip) -> Clip {
   }
 }
 
-// Fills a polygon that doesn't cross itself. Each edge notes how it changes the covered area of the
-// pixels that it passes through, and a running sum along each row then gives the coverage.
+// How many rows are filled at a time. In a close-up, a polygon can be far larger than the picture.
+const band_height = 64
+
+// Fills a polygon that doesn't cross itself.
 pub fn Canvas.fill(edit self, outline: [Xy], color: Color) {
   require outline.size >= 3
 
@@ -130,6 +132,17 @@ pub fn Canvas.fill(edit self, outline: [Xy], color: Color) {
   shown = box.within(@clip)
   if shown.left >= shown.right or shown.top >= shown.bottom { return }
 
+  for top in shown.top..shown.bottom by band_height {
+    band = Clip { ..shown, top, bottom: min(top + band_height, shown.bottom) }
+    @fill_band(points, box, band, color)
+  }
+}
+
+// Paints the `shown` part of a polygon, whose points are pixels within `box`. Each edge notes how
+// it changes the covered area of the pixels that it passes through, and a running sum along each
+// row then gives the coverage.
+// As a call of its own, this makes a film a tenth slower.
+inline fn Canvas.fill_band(edit self, points: [Xy], box: Clip, shown: Clip, color: Color) {
   stride = box.right - box.left + 2
   var changes = List.filled(stride * (shown.bottom - shown.top), 0.0)
   for i, from in points {

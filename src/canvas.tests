@@ -48,3 +48,10 @@ test "a point is located where it's drawn" (turn: i8, is_mirrored: Bool) {
   canvas.place(placement, (edit pen) => pen.oval((9, -5), (1, 1), black))
   expect canvas.color_at(placement.locate((9, -5))) == black
 }
+
+test "a shape that's several bands tall has no seams" {
+  var canvas = Canvas.new(20, 200, 1)
+  canvas.fill([(2, 3.5), (18, 3.5), (10, 196.5)], black)
+  expect canvas.inked().is_near(16 * 193 / 2, 0.5)
+  for row in 4..170 { expect canvas.color_at((10.5, F64(row))) == black }
+}
