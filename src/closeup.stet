@@ -47,13 +47,15 @@ fn Labels.new(day: Day, view: Camera, who: Borrower) -> Labels {
   claim every tag in result.teachers { has_just_taught(day, tag.who, who) }
 
   arrows = annotations.glances(day, who)
-  teachers = Set.of(arrows.filter(arrow => arrow.learner == who).map(arrow => arrow.teacher)).keys()
+  teachers = teachers_of(who, arrows)
   var taken = fixtures(day, view) + arrows.map(arrow => numbers.arrowhead(view, arrow))
   for owner in [who] + teachers { taken.push(tags.figure_area(day, view, owner)) }
 
   var labels = Labels { own: Tag(day, view, who, taken), teachers: [], numbers: [] }
   taken.extend([labels.own.area, labels.own.string_area()])
   for teacher in teachers {
+    invariant every tag in labels.teachers { has_just_taught(day, tag.who, who) }
+
     tag = Tag(day, view, teacher, taken)
     taken.push(tag.area)
     labels.teachers.push(tag)
@@ -66,6 +68,20 @@ fn Labels.new(day: Day, view: Camera, who: Borrower) -> Labels {
   }
 
   labels
+}
+
+// A teacher is listed once, however many steps they've just taught.
+fn teachers_of(who: Borrower, arrows: [annotations.Glance]) -> List<Int> {
+  claim every teacher in result {
+    any arrow in arrows { arrow.learner == who and arrow.teacher == teacher }
+  }
+
+  var teachers = List<Int>()
+  for arrow in arrows {
+    if arrow.learner == who { teachers.push_unique(arrow.teacher) }
+  }
+
+  teachers
 }
 
 spec fn has_just_taught(day: Day, teacher: Int, learner: Int) -> Bool {

@@ -33,6 +33,9 @@ fn Dossier.new(day: Day, who: Borrower) -> Dossier {
       and result.eccentric.has(habit) == (day.lore.knows(who, habit) and not day.amended.has(habit))
   }
 
+  spec own = day.census.exact_oddness(day.census.borrowers[who])
+  claim result.closer == day.census.borrowers.count(other => day.census.exact_oddness(other) < own)
+
   // The decision is pending until closing time. Then it's the manager's, and agrees with the count.
   claim (result.is_approved is none) == (day.tick < clock.closing)
   claim if day.approvals is some(approved) {
