@@ -10,6 +10,8 @@ style of an airline safety card, and prints the bank's minutes.
     tmp/main --tick 110 --width 3840        # one large still, frames/tick-0110.ppm
     tmp/main --every 2 --width 960          # a smoother, smaller film
     tmp/main --seed 7 --no-frames           # just the minutes
+    tmp/main --follow goats                 # the goats in close-up, and then their file
+    tmp/main --follow 56 --tick 960         # applicant 56 is refused, though the goats aren't
 
 A day has ticks 0 to 1120, and the manager decides at 960, which is five o'clock. The default film
 plays well at about three frames a second. A new film first removes every `frame-NNNN.ppm` in its
@@ -24,6 +26,30 @@ option, 1 if a frame can't be saved, and 101 if the minutes can't be written.
   under each shows how close that is.
 - The gauge at the bottom shows how far everyone is from average. Those in its green bar would be
   approved. The goats are, on about five days in eight.
+
+## Following one borrower
+`--follow WHO` takes `goats`, or an applicant's number from 1 to 270, and works with every other
+option. It changes nothing about the day.
+- The hall is a close-up of the borrower, three times as large, with their name and the time in its
+  corner. They wear an orange tag, and an applicant's is tied to a ring around their head.
+- Only their own arrows of imitation are drawn, each with its step's number. Whoever they've just
+  copied has a white tag, at the window's edge if out of view.
+- A panel has a green check once they have its habit. The gauge and the stamp are theirs, by name.
+
+Their file is printed after the minutes:
+
+    File on applicant 264
+    10:04  Step 1: from applicant 256; copied by 0, reaching 0
+    ...
+    14:54  Step 8: from applicant 270; copied by 9, reaching 155
+    Lacks: none
+    Eccentric: none
+    Closer to average: 0
+    Decision: APPROVED
+
+"Copied by" counts those who got the habit straight from them, and "reaching" adds all who got it
+through those people. "Lacks" has the required steps that they don't have, and "Eccentric" those that
+they have and that aren't required. The decision is `pending` until five o'clock.
 
 ## What's proved
 These hold for every seed and every tick, unless the program has stopped with a panic.
@@ -49,12 +75,23 @@ These hold for every seed and every tick, unless the program has stopped with a 
   obeys the panels.
 - In general they're refused exactly when some applicant lacks habits of theirs that are, on average,
   held by less than half the hall. So "refused whenever a habit is eccentric" isn't proved, and seed
-  10006758 breaks it: see the first question in NOTES.md.
+  10006758 breaks it: the goats are approved with a habit that only 133 of 271 share.
 
 **The card**
 - The stamp never has the wrong verdict, a panel never picks the wrong caption or picture, and a
   figure is only posed doing what the one it's dressed as is seen to do. These proofs stop at what
   the drawing code is asked for. That it's drawn at all, and how it comes out, is only tested.
+
+**A followed borrower**
+- Their file has just the habits that they've taken up, each with its real tick and teacher, and the
+  right steps as lacking or eccentric. It counts just those who are strictly closer to average.
+- The file's decision is pending until closing time, and is then the manager's. It's approval exactly
+  when the file counts nobody as closer.
+- Their stamp never has the wrong verdict, and no panel is checked for a habit that they lack.
+- An arrow of imitation is only ever of a real glance in the last eight ticks, to or from them. Only
+  someone whom they've copied in that time is tagged as their teacher.
+- These proofs stop at the file's facts, and at what the drawing code is asked for. The printed words,
+  and that every mark that's due is drawn, are only tested.
 
 ## What's only tested
 - That what borrowers are seen to do is what their hands and feet are doing, and that only believers
@@ -67,6 +104,13 @@ These hold for every seed and every tick, unless the program has stopped with a 
 - The frames. Tests read the pixels of the stamp, the panels, the notice, the gauge, the clock, the
   stains, the stare, each applicant and their bubble, the raincoat, the keys and the house, on one or
   two days. The arrows are read at generated seeds and ticks.
+- The file's wording and order, and its "copied by" and "reaching". Files are compared with ones
+  that are written a slower way, for generated seeds, ticks and borrowers.
+- That a close-up is sharp, centred and keeps the borrower whole, and that the stamp is clear of them.
+  Tests read the pixels of the caption, the stamp, the tags, the numbers, the checks and the gauge,
+  and check that no label overlaps another. A one-off search of 400 days found room for every label.
+- That following someone leaves the minutes as they were, and that two ordinary films have just the
+  bytes that they had before there was a `--follow`.
 - That a new film is never mixed with an old one, even if the disk fails, and leaves other files alone.
 - The options, and that the frames and the minutes are of the seed and the tick that were asked for.
 
@@ -79,3 +123,5 @@ that they never learned.
 The simulation is `day`, which steps `goats`, `crowd` and `manner` around the `hall`. Its rules are
 in `sight`, `lore` and `census`, and `verdict` has the proofs of when the goats succeed. `card` draws
 a frame from `scenery`, `stage`, `panels` and `footer`. reading.tests has the helpers that read one.
+For `--follow`, `closeup` draws the hall through a `camera`, with `tags` and `numbers` wherever
+`layout` finds room, and `dossier` writes the file.

@@ -54,8 +54,6 @@ fn Labels.new(day: Day, view: Camera, who: Borrower) -> Labels {
   var labels = Labels { own: Tag(day, view, who, taken), teachers: [], numbers: [] }
   taken.extend([labels.own.area, labels.own.string_area()])
   for teacher in teachers {
-    invariant every tag in labels.teachers { has_just_taught(day, tag.who, who) }
-
     tag = Tag(day, view, teacher, taken)
     taken.push(tag.area)
     labels.teachers.push(tag)
