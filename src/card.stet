@@ -1,4 +1,5 @@
 // One whole frame: the safety card, with the hall in the middle of it.
+import ./annotations
 import ./borrower { Borrower }
 import ./canvas { Canvas }
 import ./ceremony
@@ -42,6 +43,12 @@ fn mount(edit pen: Canvas) {
 }
 
 pub fn frame(take pen: Canvas, day: Day, followed: Borrower? = none) -> Canvas {
+  // The arrows, the check marks and the stamp are all about the one who is followed.
+  claim before annotations.glances(_, shown) { shown == followed }
+  claim before panels.draw(_, _, shown) { shown == followed }
+  claim before ceremony.named_stamp(_, _, shown, _) { followed == shown }
+  claim before ceremony.stamp(_, _) { followed is none }
+
   pen.clipped(scenery.top_left, scenery.bottom_right, (edit view) => {
     if followed is some(who) {
       // The blank card's ordinary view mustn't show through at the edges.
