@@ -1,26 +1,32 @@
 # Notes
 
 ## Open questions
-- **Does a close-up keep the arrows that aren't about imitation?** "Only arrows of imitation to or
-  from the borrower are drawn" is taken to thin out the arrows of imitation, and nothing else. So
-  the goats' heading, their stare, the floor lighting and everyone's stains still show.
+- **May a bold applicant outshine the goats?** Ten times an applicant's confidence can be 2,970, and
+  the goats' was 1,000. `--bold` doesn't mention rule 3, so it stands: the goats' is now 10,000, which
+  changes no ordinary day. The bold applicant gets the full ten times, but anyone who can see the goats
+  still copies the goats.
 
 ## Rules that must always hold
 1. Every habit starts with something that a goat really did.
 2. Nobody picks up a habit without seeing someone do it. Nobody sees through a column.
-3. Applicants copy whoever looks most confident, and nobody looks as confident as the goats.
+3. Applicants copy whoever looks most confident, and nobody looks as confident as the goats, not
+   even a bold applicant.
 4. The manager approves whoever is closest to average, and nobody else. Goats who have made all
    their habits normal are never refused. Goats with an eccentric habit are refused if anyone obeys
    the panels without it, and some seeds do end in refusal.
 5. Each panel shows what most of the hall believes at that moment.
 6. Nobody gets lost in the crowd, and people only ever stack in threes.
-7. The same seed always gives the same day.
+7. The same seed and the same bold applicant, or none, always give the same day. The frames, the
+   minutes and the file are all of that day.
 8. The card and the minutes tell only what really happened.
 9. Being watched changes nobody. The day and its minutes are the same whoever is followed, and
    `--follow` leaves no trace on a frame that's made without it.
 10. The file, tags, check marks and stamp tell only what has really happened to that borrower by then.
 11. Once the manager has decided, a borrower is approved exactly when their file says that nobody is
     closer to average.
+12. A bold applicant looks ten times as confident as they otherwise would, and has no other advantage.
+    Nobody shares it, even in a three. `--bold` leaves no trace on a frame or a line that's made
+    without it.
 
 ## Other rules
 - A glance carries 5.2 m in any direction. The ten columns block it. People, plants and furniture don't.
@@ -46,6 +52,7 @@
 - WHO is `goats` in lower case, or digits alone. `007` is applicant 7, and `0` and `+7` are refused.
 - The close-up centres on the middle of the borrower's own body, on whatever they stand or ride. It
   shows nothing beyond the ordinary view. Whatever stands in front of them there still does.
+- A close-up keeps the goats' heading, their stare, the floor lighting and everyone's stains.
 - Nothing hides the borrower's tag. It's tied to a ring around an applicant's head, which shows even
   when they're behind something. The goats need no ring.
 - A teacher is out of view when the middle of their head is. Their tag is then at the window's edge.
