@@ -12,6 +12,7 @@ import ./manner { Manner }
 
 pub type Day {
   pub readonly seed: u64,
+  pub readonly bold: crowd.Number?,  // The applicant who feels bold all day, if any.
   pub readonly tick: Tick = 0,
   pub readonly goats: Goats,
   pub readonly crowd: Crowd,
@@ -48,7 +49,7 @@ table base_appeal(habit: Habit) -> F64 {
   :stack                             => 0.06
 }
 
-pub fn Day.new(seed: u64) -> Day {
+pub fn Day.new(seed: u64, bold: crowd.Number? = none) -> Day {
   // Nobody has a habit yet, so `advance` accounts for every one.
   claim result.tick == 0 and result.lore.origins.is_empty()
   claim are_true_to_life(result.looks, result.goats, result.crowd)
@@ -61,6 +62,7 @@ pub fn Day.new(seed: u64) -> Day {
   manners = List.filled_by(crowd.size, _ => Manner.new(rng.between(0, 30)))
   var day = Day {
     seed,
+    bold,
     goats: Goats.new(random.stream(seed, 1)),
     crowd: Crowd.new(random.stream(seed, 2)),
     census: Census { borrowers: List.filled(crowd.size + 1, Habits {}) },
@@ -75,10 +77,10 @@ pub fn Day.new(seed: u64) -> Day {
 }
 
 // Plays a day from its opening until `tick`.
-pub fn Day.until(seed: u64, tick: Tick) -> Day {
+pub fn Day.until(seed: u64, tick: Tick, bold: crowd.Number? = none) -> Day {
   claim result.tick == tick
 
-  var day = Day.new(seed)
+  var day = Day.new(seed, bold)
   while day.tick < tick { day.advance() }
   day
 }
@@ -223,7 +225,9 @@ fn Day.appearance(self, who: crowd.Number, party: crowd.Party, tick: Int) -> Loo
     :eat_form | :stare | :flap | :bleat | :butt => own.act == habit
   })
 
-  Look { at: party.at, confidence: own.confidence(tick, @census.borrowers[who], doing), doing }
+  usual = own.confidence(tick, @census.borrowers[who], doing)
+  confidence = if @bold == who { manner.boldness * usual } else { usual }
+  Look { at: party.at, confidence, doing }
 }
 
 fn Day.spread_habits(edit self, tick: Int) {

@@ -54,6 +54,7 @@ fn audit(before: [Habits], day: Day) {
   }
 
   audit_deeds(day)
+  audit_confidence(before, day)
 
   for habit in Habit.all {
     expect day.amended.has(habit) == (day.census.borrowers.count(held => held.has(habit)) >= 136)
@@ -90,6 +91,17 @@ fn audit_deeds(day: Day) {
   }
 }
 
+// Checks that the bold applicant looks ten times as sure as their manner is, and nobody else does.
+fn audit_confidence(before: [Habits], day: Day) {
+  for who in 1..=270 {
+    // Someone who has just learned a habit no longer has the manner that they were seen with.
+    if day.census.borrowers[who] != before[who] { continue }
+    look = day.looks[who]
+    usual = day.manner(who).confidence(day.tick, before[who], look.doing)
+    expect look.confidence == usual * (if day.bold == who { 10 } else { 1 })
+  }
+}
+
 // Works out from the lore, and not from the census, who is closest to the average borrower.
 fn Day.closest_to_average(self) -> List<Bool> {
   rows = List.filled_by(271, who => Habit.all.map(habit => F64(Int(@lore.knows(who, habit)))))
@@ -100,7 +112,8 @@ fn Day.closest_to_average(self) -> List<Bool> {
 
 test "all day, every habit is first done by a goat and then seen by each of its learners" {
   set_time_limit(120s)
-  var day = Day.new(each(1, 2, u64.max_value())), deserving: List<Bool>? = none
+  var day = each(Day.new(1), Day.new(2), Day.new(u64.max_value()), Day.new(3, 270), Day.new(11, 1))
+  var deserving: List<Bool>? = none
   while day.tick < clock.last {
     before = copy day.census.borrowers
     day.advance()
@@ -142,9 +155,55 @@ test "a single sensible applicant can cost the goats their mortgage" {
   expect day.verdict() == false
 }
 
-// This is the first open question in NOTES.md.
+// "Normal" means closest to average, as NOTES.md says.
 test "goats with an eccentric habit are approved on a day when nobody is closer to average" {
   day = Day.until(10_006_758, clock.closing)
   expect day.lore.knows(lore.goats, :stack) and not day.amended.has(:stack)
   expect day.approvals == day.closest_to_average() and day.verdict() == true
+}
+
+test "until someone copies differently, a bold day is the ordinary one but for one look" (
+  seed: u64,
+  bold: crowd.Number,
+) {
+  set_time_limit(120s)
+  var usual = Day.new(seed), day = Day.new(seed, bold)
+  expect day.lore.origins.is_empty()
+  while day.tick < clock.last and day.lore.origins == usual.lore.origins {
+    var looks = copy usual.looks
+    looks[bold].confidence *= 10
+    expect day.looks == looks and day.approvals == usual.approvals
+    usual.advance()
+    day.advance()
+  }
+}
+
+test "a seed and a bold applicant always give the same day, and another applicant doesn't" {
+  origins = Day.until(11, 400, 73).lore.origins
+  expect Day.until(11, 400, 73).lore.origins == origins
+  expect Day.until(11, 400, 79).lore.origins != origins
+}
+
+// The audit above covers this day. These are the moments that make it worth auditing.
+test "a bold applicant in a three outshines the others, but not the goats" {
+  set_time_limit(120s)
+  var day = Day.new(3, 270), proudest = 0, copied_goats = 0
+  while day.tick < clock.closing {
+    day.advance()
+    bold = day.looks[270]
+    if not bold.doing.has(:stack) { continue }
+    proudest = max(proudest, bold.confidence)
+    expect day.looks[1..270].all(other => other.confidence < bold.confidence)
+    for (who, _), origin in day.lore.origins {
+      if origin.tick != day.tick or who is 0 | 270 { continue }
+      at = day.looks[who].at
+      if is_plainly_in_sight(at, day.goats.at) and is_plainly_in_sight(at, bold.at) {
+        expect origin.sighting?.teacher == lore.goats
+        if bold.confidence > 1000 { copied_goats += 1 }
+      }
+    }
+  }
+
+  // The goats' own confidence was once 1,000.
+  expect proudest > 1000 and copied_goats > 0
 }

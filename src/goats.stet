@@ -7,7 +7,9 @@ import ./habits { Habit, Habits }
 import ./hall { Point }
 import ./sight
 
-pub const confidence = 1000
+// This is more than any applicant can muster, even a bold one.
+pub const confidence = 10_000
+
 const pace = 19
 const butting_reach = 190
 

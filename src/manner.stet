@@ -6,6 +6,9 @@ import ./habits { Habit, Habits }
 
 pub type Nerve = Int where 0 <= it <= 30
 
+// A bold applicant looks this many times as confident as they otherwise would.
+pub const boldness = 10
+
 // A convert shows off a new habit for this many ticks, and looks less smug as they pass.
 const zeal_ticks = 60
 const sprig_ticks = 110
@@ -65,7 +68,7 @@ pub fn Manner.advance(edit self, tick: Int, held: Habits, edit rng: random.Rng) 
 // People look surer the more procedure they know, the more of it they're doing and the higher up
 // they are, and most of all just after learning some.
 pub fn Manner.confidence(self, tick: Int, held: Habits, doing: Habits) -> Int {
-  claim result < goats.confidence
+  claim boldness * result < goats.confidence
 
   gesture = if @act is none { 0 } else { 15 }
   sprig = if doing.has(:graze) { 50 } else { 0 }
