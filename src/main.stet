@@ -13,6 +13,21 @@ import ./minutes
 type Stride = Int where it >= 1, "must be at least 1"
 type Width = Int where 16 <= it <= 7680
 
+// An applicant, as the command line names them.
+data Applicant { number: crowd.Number }
+
+Applicant is Shown {
+  fn text(self) -> Text { "{@number}" }
+}
+
+Applicant is FromText {
+  misfit = "must be an applicant's number from 1 to 270"
+
+  fn read(text: Str) -> Applicant? {
+    Applicant { number: try crowd.Number.of(try text.parse_digits(10)) }
+  }
+}
+
 // A borrower, as the command line names them.
 data Who { number: Borrower }
 
@@ -27,7 +42,7 @@ Who is FromText {
 
   fn read(text: Str) -> Who? {
     if text == "goats" { return Who { number: lore.goats } }
-    Who { number: try crowd.Number.of(try text.parse_digits(10)) }
+    Who { number: try Applicant.read(text)?.number }
   }
 }
 
@@ -40,14 +55,18 @@ data Options {
   tick: Tick?,          // stop at this tick, and save only its frame
   width: Width = 1600,  // the width of a frame in pixels
   follow: Who?,         // follow goats, or applicant 1 to 270, in close-up, and print their file
+  bold: Applicant?,     // make applicant 1 to 270 look ten times as confident, all day
   no_frames: Bool,      // only print the minutes
 }
 
 Options is cli.Cli {
-  out as "--out FOLDER", stride as "--every N", follow as "--follow WHO"
+  out as "--out FOLDER", stride as "--every N", follow as "--follow WHO", bold as "--bold N"
 }
 
 fn Options.followed(self) -> Borrower? { @follow?.number }
+
+// The still, the film and the minutes all come from here, so they're all of the same day.
+fn Options.day_until(self, tick: Tick) -> Day { Day.until(@seed, tick, @bold?.number) }
 
 // How many frames are drawn side by side, and so held in memory at once.
 const batch_size = 8
@@ -71,7 +90,7 @@ fn remove_film(folder: Path) {
 }
 
 fn save_still(options: Options, folder: Path, tick: Tick) {
-  picture = card.frame(card.blank(options.width), Day.until(options.seed, tick), options.followed())
+  picture = card.frame(card.blank(options.width), options.day_until(tick), options.followed())
   io.save("{folder}/tick-{tick.zero_pad(4)}.ppm", picture.ppm(), durable: false)
 }
 
@@ -80,7 +99,7 @@ fn save_film(options: Options, folder: Path) {
   remove_film(folder)
 
   (blank, followed) = (card.blank(options.width), options.followed())
-  var day = Day.new(options.seed), saved = 0
+  var day = options.day_until(0), saved = 0
   for batch in ticks_to_draw(options.stride).chunks(batch_size) {
     moments = batch.map(tick => {
       while day.tick < tick { day.advance() }
@@ -110,7 +129,7 @@ fn main() -> u8 {
     save_pictures(options) catch e { return io.report(1, "borrowers: {e}") }
   }
 
-  day = Day.until(options.seed, options.tick else clock.last)
+  day = options.day_until(options.tick else clock.last)
   Console.print(minutes.report(day).trim_end())
   if options.followed() is some(who) { Console.print("\n{dossier.report(day, who).trim_end()}") }
 

@@ -1,4 +1,5 @@
 // The day in words, as the bank's secretary would take it down.
+import ./borrower
 import ./clock
 import ./crowd
 import ./day { Day }
@@ -79,7 +80,8 @@ fn habit_summary(day: Day, habit: Habit) -> Text {
 }
 
 pub fn report(day: Day) -> Text {
-  var text = "CORRECT PROCEDURE FOR BORROWERS\nMinutes of day {day.seed}\n\n"
+  mood = day.bold.map(who => ", with {borrower.name(who)} feeling bold") else ""
+  var text = "CORRECT PROCEDURE FOR BORROWERS\nMinutes of day {day.seed}{mood}\n\n"
   for entry in entries(day) { text.add("{clock.time_text(entry.tick)}  {entry.text}\n") }
 
   text.add("\nThe procedure at {clock.time_text(day.tick)}, with the longest chain of imitation:\n")
