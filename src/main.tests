@@ -283,3 +283,201 @@ test "only an applicant can be bold, and a bad one saves and removes nothing" wi
     expect run_command("--help").stdout.contains("--bold N")
   })
 }
+
+test "the goats can be followed on a bold day" with scenarios {
+  set_time_limit(120s)
+  expected = """
+    CORRECT PROCEDURE FOR BORROWERS
+    Minutes of day 3, with applicant 270 feeling bold
+
+    09:00  A tall gentleman enters in a raincoat.
+    09:22  The middle goat passes the form up. The top goat nibbles it.
+    09:59  Step 1 is amended, and has always read: Eat your form.
+    10:47  The bottom goat reaches a potted plant.
+
+    The procedure at 11:10, with the longest chain of imitation:
+    1. Eat your form: required, 257 of 271
+       goats > 223 > 231 > 239 > 208 > 184 > 244 > 30
+    2. Graze the plants: eccentric, 33 of 271
+       goats > 198 > 168
+    3. Maintain eye contact: never thought of
+    4. Flap both sleeves: never thought of
+    5. Bleat clearly: never thought of
+    6. Greet with the forehead: never thought of
+    7. Mount the furniture: never thought of
+    8. Proceed in threes: never thought of
+
+    File on the gentleman
+    09:22  Step 1: own idea; copied by 19, reaching 256
+    10:47  Step 2: own idea; copied by 21, reaching 32
+    Lacks: none
+    Eccentric: 2
+    Closer to average: 224
+    Decision: pending
+    """
+
+  with_tool(() => expect_minutes("--bold 270 --follow goats --tick 260 --no-frames", expected))
+}
+
+test "a bold applicant's neighbour has them down as a teacher" with scenarios {
+  set_time_limit(120s)
+  expected = """
+    CORRECT PROCEDURE FOR BORROWERS
+    Minutes of day 3, with applicant 46 feeling bold
+
+    09:00  A tall gentleman enters in a raincoat.
+    09:22  The middle goat passes the form up. The top goat nibbles it.
+    09:59  Step 1 is amended, and has always read: Eat your form.
+    10:47  The bottom goat reaches a potted plant.
+    11:22  The top goat tries to say good morning.
+    12:01  There is furniture between the bottom goat and a plant.
+    12:04  Step 5 is amended, and has always read: Bleat clearly.
+    12:12  Step 2 is amended, and has always read: Graze the plants.
+    12:41  The top goat picks an applicant, and does not blink.
+    12:56  An applicant stands slightly too close to the top goat.
+    13:16  Step 7 is amended, and has always read: Mount the furniture.
+    13:42  Step 6 is amended, and has always read: Greet with the forehead.
+    14:02  The middle goat loses control of the sleeves.
+    14:34  Step 3 is amended, and has always read: Maintain eye contact.
+    14:41  The belt gives way. It is noted that the gentleman is in three parts.
+    15:00  Step 4 is amended, and has always read: Flap both sleeves.
+    15:30  The manager will see the gentleman now.
+
+    The procedure at 15:30, with the longest chain of imitation:
+    1. Eat your form: required, 271 of 271
+       goats > 221 > 228 > 233 > 208 > 182 > 188 > 218 > 245
+    2. Graze the plants: required, 236 of 271
+       goats > 221 > 88 > 95 > 100 > 76 > 137 > 109
+    3. Maintain eye contact: required, 152 of 271
+       goats > 252 > 222 > 88 > 95 > 105 > 80 > 136 > 112 > 82 > 23
+    4. Flap both sleeves: required, 183 of 271
+       goats > 261 > 231 > 200 > 169 > 35 > 10 > 9
+    5. Bleat clearly: required, 271 of 271
+       goats > 60 > 34 > 9 > 139 > 23 > 24 > 22
+    6. Greet with the forehead: required, 264 of 271
+       goats > 228 > 195 > 61 > 68 > 93 > 98 > 107 > 81 > 111 > 82
+    7. Mount the furniture: required, 187 of 271
+       goats > 254 > 260 > 264 > 238 > 29 > 3 > 2
+    8. Proceed in threes: eccentric, 95 of 271
+       goats > 28 > 1 > 212 > 185 > 159 > 34
+
+    File on applicant 45
+    10:11  Step 1: from applicant 46; copied by 0, reaching 0
+    13:17  Step 5: from applicant 46; copied by 0, reaching 0
+    14:42  Step 6: from applicant 46; copied by 0, reaching 0
+    Lacks: 2, 3, 4, 7
+    Eccentric: none
+    Closer to average: 240
+    Decision: pending
+    """
+
+  with_tool(() => expect_minutes("--bold 46 --follow 45 --tick 780 --no-frames", expected))
+}
+
+test "a bold film has the usual names, and its frames are of the bold day" with scenarios {
+  set_time_limit(120s)
+  expected = """
+    CORRECT PROCEDURE FOR BORROWERS
+    Minutes of day 11, with applicant 79 feeling bold
+
+    09:00  A tall gentleman enters in a raincoat.
+    09:19  The middle goat passes the form up. The top goat nibbles it.
+    09:57  Step 1 is amended, and has always read: Eat your form.
+    10:31  The bottom goat reaches a potted plant.
+    11:21  The middle goat loses control of the sleeves.
+    12:12  Step 2 is amended, and has always read: Graze the plants.
+    12:12  Step 4 is amended, and has always read: Flap both sleeves.
+    12:27  The top goat picks an applicant, and does not blink.
+    12:57  There is furniture between the bottom goat and a plant.
+    13:09  An applicant stands slightly too close to the top goat.
+    13:16  Step 3 is amended, and has always read: Maintain eye contact.
+    14:09  The belt gives way. It is noted that the gentleman is in three parts.
+    14:31  Step 6 is amended, and has always read: Greet with the forehead.
+    15:18  Step 8 is amended, and has always read: Proceed in threes.
+    15:30  The manager will see the gentleman now.
+    16:02  Step 7 is amended, and has always read: Mount the furniture.
+    16:32  The top goat tries to say good morning.
+    17:00  REFUSED: the gentleman. The manager approves 120 applicants instead.
+    17:25  Secure your own key before helping others.
+    17:50  Floor lighting guides the gentleman to the exit. The procedure remains in force.
+
+    The procedure at 18:20, with the longest chain of imitation:
+    1. Eat your form: required, 271 of 271
+       goats > 58 > 65 > 72 > 44 > 17 > 21 > 24
+    2. Graze the plants: required, 261 of 271
+       goats > 170 > 140 > 5 > 37 > 44 > 48 > 78 > 79
+    3. Maintain eye contact: required, 271 of 271
+       goats > 226 > 222 > 60 > 40 > 48 > 24 > 85 > 86
+    4. Flap both sleeves: required, 270 of 271
+       goats > 221 > 33 > 41 > 48 > 24 > 84 > 85
+    5. Bleat clearly: eccentric, 48 of 271
+       goats > 11 > 12 > 20
+    6. Greet with the forehead: required, 271 of 271
+       goats > 205 > 200 > 196 > 60 > 39 > 41 > 48 > 50 > 79 > 72
+    7. Mount the furniture: required, 170 of 271
+       goats > 205 > 198 > 199 > 171 > 87 > 83 > 24 > 16 > 14 > 18
+    8. Proceed in threes: required, 219 of 271
+       goats > 204 > 230 > 261 > 257 > 250 > 90 > 98 > 101 > 131 > 134 > 133
+    """
+
+  with_tool(() => {
+    expect_minutes("--bold 79 --seed 11 --every 280 --width 320 --out film", expected)
+    expect io.list_names("film") == List.filled_by(5, number => "frame-000{number}.ppm")
+    for number in 0..5 {
+      picture = card.frame(card.blank(320), Day.until(11, 280 * number, 79)).ppm()
+      expect read_file_bytes("film/frame-000{number}.ppm") == picture
+    }
+
+    ordinary = card.frame(card.blank(320), Day.until(11, clock.last)).ppm()
+    expect read_file_bytes("film/frame-0004.ppm") != ordinary
+  })
+}
+
+test "a bold still has the usual name, and is of the bold day" with scenarios {
+  set_time_limit(120s)
+  expected = """
+    CORRECT PROCEDURE FOR BORROWERS
+    Minutes of day 3, with applicant 264 feeling bold
+
+    09:00  A tall gentleman enters in a raincoat.
+    09:22  The middle goat passes the form up. The top goat nibbles it.
+    09:59  Step 1 is amended, and has always read: Eat your form.
+
+    The procedure at 10:15, with the longest chain of imitation:
+    1. Eat your form: required, 210 of 271
+       goats > 89 > 61 > 84 > 3 > 4
+    2. Graze the plants: never thought of
+    3. Maintain eye contact: never thought of
+    4. Flap both sleeves: never thought of
+    5. Bleat clearly: never thought of
+    6. Greet with the forehead: never thought of
+    7. Mount the furniture: never thought of
+    8. Proceed in threes: never thought of
+
+    File on applicant 264
+    10:09  Step 1: from applicant 238; copied by 0, reaching 0
+    Lacks: none
+    Eccentric: none
+    Closer to average: 0
+    Decision: pending
+    """
+
+  with_tool(() => {
+    expect_minutes("--bold 264 --follow 264 --tick 150 --width 640 --out still", expected)
+    expect io.list_names("still") == ["tick-0150.ppm"]
+    still = read_file_bytes("still/tick-0150.ppm")
+    expect still == card.frame(card.blank(640), Day.until(3, 150, 264), 264).ppm()
+    expect still != card.frame(card.blank(640), Day.until(3, 150), 264).ppm()
+  })
+}
+
+test "a bold day is the same whoever is followed" with scenarios {
+  set_time_limit(120s)
+  (word, who) = each(("goats", 0), ("46", 46), ("45", 45))
+  day = Day.until(3, 400, 46)
+  with_tool(() => {
+    outcome = run_command("--bold 46 --follow {word} --tick 400 --width 160")
+    expect outcome.stdout == "{minutes.report(day)}\n{dossier.report(day, who)}"
+    expect read_file_bytes("frames/tick-0400.ppm") == card.frame(card.blank(160), day, who).ppm()
+  })
+}
