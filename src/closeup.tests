@@ -278,3 +278,12 @@ test "at any moment, every label has a place of its own, whoever is followed" (
   day = Day.until(seed, tick)
   for who in 0..=270 { _ = check_labels(day, who) }
 }
+
+// In a search of 4,000 bold days, no bold applicant had more arrows at once than this one.
+test "each number can be read while a whole crowd copies a bold applicant" {
+  set_time_limit(120s)
+  day = Day.until(200_442, 417, 175)
+  expect arrows_due(day, 175).size == 28
+  check_numbers(day, 175)
+  for who in 0..=270 { _ = check_labels(day, who) }
+}

@@ -180,3 +180,13 @@ test "every file is right just before the decision, and at it" {
   day = Day.until(11, each(959, 960))
   for who in 0..=crowd.size { expect report(day, who) == plain_file(day, who) }
 }
+
+test "a bold applicant's file agrees with one written the slow way" (
+  seed: u64,
+  tick: clock.Tick,
+  bold: crowd.Number,
+) {
+  set_time_limit(120s)
+  day = Day.until(seed, tick, bold)
+  expect report(day, bold) == plain_file(day, bold)
+}
