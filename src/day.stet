@@ -52,6 +52,7 @@ table base_appeal(habit: Habit) -> F64 {
 pub fn Day.new(seed: u64, bold: crowd.Number? = none) -> Day {
   // Nobody has a habit yet, so `advance` accounts for every one.
   claim result.tick == 0 and result.lore.origins.is_empty()
+  claim result.seed == seed and result.bold == bold
   claim are_true_to_life(result.looks, result.goats, result.crowd)
 
   var rng = random.stream(seed, 0), appeal = [0.0; habits.count]
@@ -78,7 +79,7 @@ pub fn Day.new(seed: u64, bold: crowd.Number? = none) -> Day {
 
 // Plays a day from its opening until `tick`.
 pub fn Day.until(seed: u64, tick: Tick, bold: crowd.Number? = none) -> Day {
-  claim result.tick == tick
+  claim result.tick == tick and result.seed == seed and result.bold == bold
 
   var day = Day.new(seed, bold)
   while day.tick < tick { day.advance() }
@@ -96,7 +97,7 @@ pub fn Day.verdict(self) -> Bool? { @verdict_on(lore.goats) }
 pub fn Day.advance(edit self) {
   require @tick < clock.last
 
-  claim @tick == old @tick + 1
+  claim @tick == old @tick + 1 and @seed == old @seed and @bold == old @bold
   claim are_true_to_life(@looks, @goats, @crowd)
   claim lore.keeps(old @lore, @lore)
   claim are_witnessed(old @lore, @lore, @looks, @tick)
@@ -160,6 +161,13 @@ spec fn is_witnessed(looks: [Look], who: Int, habit: Habit, sighting: lore.Sight
     and seen.learner_at == looks[who].at
 }
 
+// Whether an applicant looks ten times as confident as their manner is if they're the bold one, and
+// just as confident if they aren't.
+spec fn Day.is_as_bold_as_due(self, who: crowd.Number, look: Look, tick: Int) -> Bool {
+  usual = @manner(who).confidence(tick, @census.borrowers[who], look.doing)
+  look.confidence == usual * (if @bold == who { 10 } else { 1 })
+}
+
 spec fn are_dated(earlier: Map<Habit, Int>, later: Map<Habit, Int>, tick: Int) -> Bool {
   every habit: Habit {
     later.get(habit) == earlier.get(habit) or (not earlier.has(habit) and later.get(habit) == tick)
@@ -179,6 +187,7 @@ fn Day.move(edit self, tick: Int) {
 
 fn Day.appearances(self, tick: Int) -> List<Look> {
   claim are_true_to_life(result, @goats, @crowd)
+  claim every who: crowd.Number { @is_as_bold_as_due(who, result[who], tick) }
 
   raincoat = Look { at: @goats.at, confidence: goats.confidence, doing: @goats.doing() }
   var looks = List.filled(crowd.size + 1, raincoat)
@@ -188,6 +197,9 @@ fn Day.appearances(self, tick: Int) -> List<Look> {
 
     // Nobody is in two parties, so a later party never overwrites an earlier one's looks.
     invariant every past in parties[..done] { is_shown(past, looks) }
+    invariant every who: crowd.Number {
+      crowd.headcount(parties[..done], who) == 0 or @is_as_bold_as_due(who, looks[who], tick)
+    }
 
     prove every who: crowd.Number {
       crowd.headcount(parties[..done], who) + party.members.count_of(who) <= 1
@@ -207,6 +219,12 @@ fn Day.appearances(self, tick: Int) -> List<Look> {
         looks[below].at == party.at and looks[below].confidence < goats.confidence
       }
 
+      invariant every other: crowd.Number {
+        if crowd.headcount(parties[..done], other) != 0 or members[..level].has(other) {
+          @is_as_bold_as_due(other, looks[other], tick)
+        }
+      }
+
       looks[who] = @appearance(who, party, tick)
     }
   }
@@ -216,6 +234,7 @@ fn Day.appearances(self, tick: Int) -> List<Look> {
 
 fn Day.appearance(self, who: crowd.Number, party: crowd.Party, tick: Int) -> Look {
   claim result.at == party.at and result.confidence < goats.confidence
+  claim @is_as_bold_as_due(who, result, tick)
 
   own = @manner(who)
   doing = Habits.of(habit => match habit {

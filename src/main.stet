@@ -66,7 +66,11 @@ Options is cli.Cli {
 fn Options.followed(self) -> Borrower? { @follow?.number }
 
 // The still, the film and the minutes all come from here, so they're all of the same day.
-fn Options.day_until(self, tick: Tick) -> Day { Day.until(@seed, tick, @bold?.number) }
+fn Options.day_until(self, tick: Tick) -> Day {
+  claim result.seed == @seed and result.bold == @bold?.number and result.tick == tick
+
+  Day.until(@seed, tick, @bold?.number)
+}
 
 // How many frames are drawn side by side, and so held in memory at once.
 const batch_size = 8

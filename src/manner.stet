@@ -68,7 +68,8 @@ pub fn Manner.advance(edit self, tick: Int, held: Habits, edit rng: random.Rng) 
 // People look surer the more procedure they know, the more of it they're doing and the higher up
 // they are, and most of all just after learning some.
 pub fn Manner.confidence(self, tick: Int, held: Habits, doing: Habits) -> Int {
-  claim boldness * result < goats.confidence
+  // Feeling bold never makes anyone look less sure, nor as sure as the goats.
+  claim result <= boldness * result < goats.confidence
 
   gesture = if @act is none { 0 } else { 15 }
   sprig = if doing.has(:graze) { 50 } else { 0 }
