@@ -12,6 +12,7 @@ style of an airline safety card, and prints the bank's minutes.
     tmp/main --seed 7 --no-frames           # just the minutes
     tmp/main --follow goats                 # the goats in close-up, and then their file
     tmp/main --follow 56 --tick 960         # applicant 56 is refused, though the goats aren't
+    tmp/main --bold 46 --follow 46          # applicant 46 looks ten times as confident
 
 A day has ticks 0 to 1120, and the manager decides at 960, which is five o'clock. The default film
 plays well at about three frames a second. A new film first removes every `frame-NNNN.ppm` in its
@@ -51,14 +52,26 @@ Their file is printed after the minutes:
 through those people. "Lacks" has the required steps that they don't have, and "Eccentric" those that
 they have and that aren't required. The decision is `pending` until five o'clock.
 
+## Letting one applicant feel bold
+`--bold N` takes an applicant's number from 1 to 270, and works with every other option. All day, they
+look ten times as confident as they otherwise would. That still isn't as confident as the goats, so
+anyone who can see both copies the goats. They have no other advantage, and the card doesn't mark them.
+
+The rest of the day follows from who copies whom, so even the goats' verdict can change, as with
+`--bold 264`. The frames, the minutes and the file are all of that day, and the minutes say so:
+
+    Minutes of day 11, with applicant 73 feeling bold
+
 ## What's proved
-These hold for every seed and every tick, unless the program has stopped with a panic.
+These hold for every seed and every tick, whoever is bold, unless the program has stopped with a panic.
 
 **Habits**
 - Every habit is first recorded for the goats, at the first tick that they're seen doing it, up to
   closing time. Nobody has a habit that the goats don't.
 - An applicant only picks one up from the most confident borrower in sight, at a tick when that
-  borrower is seen doing it. No applicant looks as confident as the goats.
+  borrower is seen doing it. No applicant looks as confident as the goats, not even a bold one.
+- A day keeps the same bold applicant throughout. Whenever everyone's looks are worked out, that
+  applicant gets exactly ten times their usual confidence, and every other applicant just their usual.
 - Everyone sees and is seen from where they really stand. They can see each other exactly when
   they're within 5.2 m and no column is in the way.
 - Nobody gives up a habit, and the record of when and from whom they got it never changes. Nobody
@@ -95,8 +108,10 @@ These hold for every seed and every tick, unless the program has stopped with a 
 
 ## What's only tested
 - That what borrowers are seen to do is what their hands and feet are doing, and that only believers
-  climb, graze or stack. Three whole days are audited tick by tick, with their own working of each
-  line of sight and of the average.
+  climb, graze or stack. Five whole days, two of them bold, are audited tick by tick, with their own
+  working of each line of sight and of the average.
+- That a bold applicant has no other advantage, and that chance plays the same part. For generated
+  seeds and applicants, a bold day is compared with the ordinary one until someone copies differently.
 - That habits do spread, that some seeds end in approval and some in refusal, and that a seed always
   gives the same film. In a one-off search of 110,000 seeds, none panicked.
 - Walking and queueing, and that the goats reach their interview.
@@ -108,11 +123,13 @@ These hold for every seed and every tick, unless the program has stopped with a 
   that are written a slower way, for generated seeds, ticks and borrowers.
 - That a close-up is sharp, centred and keeps the borrower whole, and that the stamp is clear of them.
   Tests read the pixels of the caption, the stamp, the tags, the numbers, the checks and the gauge,
-  and check that no label overlaps another. A one-off search of 400 days found room for every label.
+  and check that no label overlaps another. A one-off search of 400 days found room for every label,
+  as did one that followed the bold applicant through 4,000 days.
 - That following someone leaves the minutes as they were, and that two ordinary films have just the
-  bytes that they had before there was a `--follow`.
+  bytes that they had before there was a `--follow` or a `--bold`.
 - That a new film is never mixed with an old one, even if the disk fails, and leaves other files alone.
-- The options, and that the frames and the minutes are of the seed and the tick that were asked for.
+- The options, and that the frames and the minutes are of the seed, the tick and the bold applicant
+  that were asked for, whoever is followed.
 
 Whether a picture looks like what it's meant to show has only been judged by eye.
 
