@@ -64,14 +64,16 @@ The rest of the day follows from who copies whom, so even the goats' verdict can
 
 ## What's proved
 These hold for every seed and every tick, whoever is bold, unless the program has stopped with a panic.
+Panics aren't ruled out, and on rare days `--follow` causes one (see REVIEWS.md).
 
 **Habits**
 - Every habit is first recorded for the goats, at the first tick that they're seen doing it, up to
   closing time. Nobody has a habit that the goats don't.
 - An applicant only picks one up from the most confident borrower in sight, at a tick when that
   borrower is seen doing it. No applicant looks as confident as the goats, not even a bold one.
-- A day keeps the same bold applicant throughout. Whenever everyone's looks are worked out, that
-  applicant gets exactly ten times their usual confidence, and every other applicant just their usual.
+- The same applicant is bold all day. Their confidence is worked out as exactly ten times the usual,
+  and every other applicant's as just the usual. That the onlookers go by those very amounts is only
+  tested.
 - Everyone sees and is seen from where they really stand. They can see each other exactly when
   they're within 5.2 m and no column is in the way.
 - Nobody gives up a habit, and the record of when and from whom they got it never changes. Nobody
@@ -79,21 +81,21 @@ These hold for every seed and every tick, whoever is bold, unless the program ha
 - No applicant is ever lost or doubled. Each is alone, or one of a three.
 
 **The manager**
-- The census, which the manager and the panels read, always agrees with that record of habits. A
-  step is amended at the very tick that more have its habit than don't.
+- The manager and the panels go by the habits that people have really taken up. A step is amended
+  at the very tick that more have its habit than don't.
 - The manager decides at closing time, approves exactly those who are closest to average, always
   approves someone, and never changes the decision.
-- The goats are approved if all their habits are on the panels. They're refused if one isn't, and
-  any applicant obeys the panels without it. There's always such an applicant if most of the hall
-  obeys the panels.
-- In general they're refused exactly when some applicant lacks habits of theirs that are, on average,
-  held by less than half the hall. So "refused whenever a habit is eccentric" isn't proved, and seed
-  10006758 breaks it: the goats are approved with a habit that only 133 of 271 share.
+- The goats are approved if all their habits are required.
+- A habit that isn't required costs them the mortgage if even one applicant has every required habit
+  but not that one. There's always such an applicant if most of the hall has every required habit.
+- Otherwise it can go either way. On seed 10006758, the goats are approved with a
+  habit that only 133 of 271 share. For the exact rule, list all the goats' habits that an applicant
+  lacks. If on average those are held by less than half the hall, that applicant is closer to average
+  than the goats. The goats are refused exactly when there's such an applicant.
 
 **The card**
-- The stamp never has the wrong verdict, a panel never picks the wrong caption or picture, and a
-  figure is only posed doing what the one it's dressed as is seen to do. These proofs stop at what
-  the drawing code is asked for. That it's drawn at all, and how it comes out, is only tested.
+- The stamp never has the wrong verdict, and a panel never picks the wrong caption or picture.
+- A borrower in the hall is only posed doing what the others see them do.
 
 **A followed borrower**
 - Their file has just the habits that they've taken up, each with its real tick and teacher, and the
@@ -101,10 +103,12 @@ These hold for every seed and every tick, whoever is bold, unless the program ha
 - The file's decision is pending until closing time, and is then the manager's. It's approval exactly
   when the file counts nobody as closer.
 - Their stamp never has the wrong verdict, and no panel is checked for a habit that they lack.
-- An arrow of imitation is only ever of a real glance in the last eight ticks, to or from them. Only
-  someone whom they've copied in that time is tagged as their teacher.
-- These proofs stop at the file's facts, and at what the drawing code is asked for. The printed words,
-  and that every mark that's due is drawn, are only tested.
+- Each arrow of imitation stands for a time in the last eight ticks that they copied someone, or were
+  copied. Only someone whom they've copied in that time is named as their teacher on a tag.
+
+The proofs about the card and a followed borrower cover only the choice of what to show. It's only
+tested that everything due is drawn, that arrows and tags lead to the right heads, and that the file's
+printed words match its facts.
 
 ## What's only tested
 - That what borrowers are seen to do is what their hands and feet are doing, and that only believers
@@ -113,7 +117,7 @@ These hold for every seed and every tick, whoever is bold, unless the program ha
 - That a bold applicant has no other advantage, and that chance plays the same part. For generated
   seeds and applicants, a bold day is compared with the ordinary one until someone copies differently.
 - That habits do spread, that some seeds end in approval and some in refusal, and that a seed always
-  gives the same film. In a one-off search of 110,000 seeds, none panicked.
+  gives the same film. In a one-off search of 110,000 seeds, the simulation never panicked.
 - Walking and queueing, and that the goats reach their interview.
 - The minutes. Every line is compared with a separate clerk's notes, at many ticks of three days.
 - The frames. Tests read the pixels of the stamp, the panels, the notice, the gauge, the clock, the
@@ -123,11 +127,12 @@ These hold for every seed and every tick, whoever is bold, unless the program ha
   that are written a slower way, for generated seeds, ticks and borrowers.
 - That a close-up is sharp, centred and keeps the borrower whole, and that the stamp is clear of them.
   Tests read the pixels of the caption, the stamp, the tags, the numbers, the checks and the gauge,
-  and check that no label overlaps another. A one-off search of 400 days found room for every label,
-  as did one that followed the bold applicant through 4,000 days.
+  and check that no label overlaps another. There isn't always room for a teacher's tag, and the
+  program then panics, as with `--seed 3077 --follow 88 --tick 332`.
 - That following someone leaves the minutes as they were, and that two ordinary films have just the
   bytes that they had before there was a `--follow` or a `--bold`.
 - That a new film is never mixed with an old one, even if the disk fails, and leaves other files alone.
+  Two runs at once in the same folder do mix their frames.
 - The options, and that the frames and the minutes are of the seed, the tick and the bold applicant
   that were asked for, whoever is followed.
 
