@@ -1,6 +1,7 @@
 import math { tau }
 import ./canvas { Placement }
 import ./card
+import ./crowd
 import ./reading { frame_following, points_in, says, stands }
 
 fn name_of(who: Int) -> Text {
@@ -286,4 +287,14 @@ test "each number can be read while a whole crowd copies a bold applicant" {
   expect arrows_due(day, 175).size == 28
   check_numbers(day, 175)
   for who in 0..=270 { _ = check_labels(day, who) }
+}
+
+test "each teacher's tag can be read when the window's edge is crowded" {
+  set_time_limit(120s)
+  (seed, bold, who, tick): (u64, crowd.Number?, Borrower, clock.Tick) =
+    each((3077, none, 88, 332), (4035, none, 263, 649), (2_000_531, 208, 224, 570))
+  day = Day.until(seed, tick, bold)
+  (frame, teachers) = (frame_following(day, who), labels_for(day, who).teachers)
+  expect teachers.size == 2 and teachers.all(tag => is_readable(frame, tag))
+  check_numbers(day, who)
 }

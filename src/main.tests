@@ -481,3 +481,218 @@ test "a bold day is the same whoever is followed" with scenarios {
     expect read_file_bytes("frames/tick-0400.ppm") == card.frame(card.blank(160), day, who).ppm()
   })
 }
+
+test "a still is saved when the window's edge has no room for a teacher's tag" with scenarios {
+  set_time_limit(120s)
+  expected = """
+    CORRECT PROCEDURE FOR BORROWERS
+    Minutes of day 3077
+
+    09:00  A tall gentleman enters in a raincoat.
+    09:19  The middle goat passes the form up. The top goat nibbles it.
+    09:55  Step 1 is amended, and has always read: Eat your form.
+    10:54  The bottom goat reaches a potted plant.
+    11:14  An applicant stands slightly too close to the top goat.
+    11:41  The top goat picks an applicant, and does not blink.
+
+    The procedure at 11:46, with the longest chain of imitation:
+    1. Eat your form: required, 271 of 271
+       goats > 115 > 91 > 66 > 42 > 48 > 18 > 10 > 17
+    2. Graze the plants: eccentric, 69 of 271
+       goats > 196 > 169 > 32
+    3. Maintain eye contact: eccentric, 11 of 271
+       goats > 59
+    4. Flap both sleeves: never thought of
+    5. Bleat clearly: never thought of
+    6. Greet with the forehead: eccentric, 104 of 271
+       goats > 227 > 232 > 266 > 56
+    7. Mount the furniture: never thought of
+    8. Proceed in threes: never thought of
+
+    File on applicant 88
+    09:34  Step 1: from applicant 86; copied by 0, reaching 0
+    11:42  Step 6: from applicant 59; copied by 0, reaching 0
+    11:44  Step 3: from the gentleman; copied by 0, reaching 0
+    Lacks: none
+    Eccentric: 3, 6
+    Closer to average: 262
+    Decision: pending
+    """
+
+  with_tool(() => {
+    expect_minutes("--seed 3077 --follow 88 --tick 332", expected)
+    expect io.list_names("frames") == ["tick-0332.ppm"]
+  })
+}
+
+test "so is a smaller one, on another day" with scenarios {
+  set_time_limit(120s)
+  expected = """
+    CORRECT PROCEDURE FOR BORROWERS
+    Minutes of day 4035
+
+    09:00  A tall gentleman enters in a raincoat.
+    09:19  The middle goat passes the form up. The top goat nibbles it.
+    09:54  Step 1 is amended, and has always read: Eat your form.
+    10:48  The bottom goat reaches a potted plant.
+    11:38  An applicant stands slightly too close to the top goat.
+    12:21  Step 2 is amended, and has always read: Graze the plants.
+    12:23  There is furniture between the bottom goat and a plant.
+    12:24  The top goat picks an applicant, and does not blink.
+    12:33  Step 6 is amended, and has always read: Greet with the forehead.
+    13:02  The top goat tries to say good morning.
+    13:27  Step 3 is amended, and has always read: Maintain eye contact.
+    13:47  The middle goat loses control of the sleeves.
+    14:12  Step 5 is amended, and has always read: Bleat clearly.
+    14:17  The belt gives way. It is noted that the gentleman is in three parts.
+
+    The procedure at 14:24, with the longest chain of imitation:
+    1. Eat your form: required, 271 of 271
+       goats > 223 > 231 > 239 > 243 > 213 > 244 > 56 > 30
+    2. Graze the plants: required, 249 of 271
+       goats > 195 > 168 > 140 > 5 > 15 > 14 > 12
+    3. Maintain eye contact: required, 261 of 271
+       goats > 170 > 113 > 5 > 10 > 40 > 42 > 76 > 78 > 75
+    4. Flap both sleeves: eccentric, 74 of 271
+       goats > 203 > 230 > 255 > 253
+    5. Bleat clearly: required, 169 of 271
+       goats > 173 > 248 > 35 > 87 > 39 > 13 > 20
+    6. Greet with the forehead: required, 269 of 271
+       goats > 198 > 222 > 87 > 95 > 103 > 165 > 138 > 76 > 79 > 74
+    7. Mount the furniture: eccentric, 105 of 271
+       goats > 147 > 154 > 161 > 162 > 218
+    8. Proceed in threes: eccentric, 22 of 271
+       goats > 239 > 55
+
+    File on applicant 263
+    09:44  Step 1: from applicant 255; copied by 2, reaching 2
+    11:52  Step 2: from applicant 241; copied by 0, reaching 0
+    12:36  Step 6: from applicant 239; copied by 0, reaching 0
+    13:14  Step 3: from applicant 255; copied by 1, reaching 2
+    14:14  Step 5: from applicant 237; copied by 0, reaching 0
+    14:21  Step 4: from applicant 239; copied by 0, reaching 0
+    14:24  Step 8: from the gentleman; copied by 0, reaching 0
+    Lacks: none
+    Eccentric: 4, 8
+    Closer to average: 244
+    Decision: pending
+    """
+
+  with_tool(() => {
+    expect_minutes("--seed 4035 --follow 263 --tick 649 --width 640", expected)
+    expect io.list_names("frames") == ["tick-0649.ppm"]
+  })
+}
+
+test "a film goes on past such a moment, and a shorter one then replaces it" with scenarios {
+  set_time_limit(120s)
+  followed = """
+    CORRECT PROCEDURE FOR BORROWERS
+    Minutes of day 2000531, with applicant 208 feeling bold
+
+    09:00  A tall gentleman enters in a raincoat.
+    09:19  The middle goat passes the form up. The top goat nibbles it.
+    09:55  Step 1 is amended, and has always read: Eat your form.
+    11:04  The bottom goat reaches a potted plant.
+    11:24  An applicant stands slightly too close to the top goat.
+    12:00  The top goat tries to say good morning.
+    12:13  Step 6 is amended, and has always read: Greet with the forehead.
+    12:35  Step 2 is amended, and has always read: Graze the plants.
+    12:36  There is furniture between the bottom goat and a plant.
+    12:48  Step 5 is amended, and has always read: Bleat clearly.
+    13:17  The middle goat loses control of the sleeves.
+    13:32  The top goat picks an applicant, and does not blink.
+    14:13  Step 4 is amended, and has always read: Flap both sleeves.
+    14:29  The belt gives way. It is noted that the gentleman is in three parts.
+    14:32  Step 3 is amended, and has always read: Maintain eye contact.
+    15:13  Step 7 is amended, and has always read: Mount the furniture.
+    15:30  The manager will see the gentleman now.
+    16:38  Step 8 is amended, and has always read: Proceed in threes.
+    17:00  APPROVED: the gentleman, and 144 applicants no less normal.
+    17:25  Secure your own key before helping others.
+    17:50  The gentleman takes possession of the property, and eats the mortgage.
+
+    The procedure at 18:20, with the longest chain of imitation:
+    1. Eat your form: required, 271 of 271
+       goats > 86 > 60 > 35 > 39 > 46 > 52 > 25
+    2. Graze the plants: required, 259 of 271
+       goats > 169 > 199 > 230 > 265 > 269 > 28
+    3. Maintain eye contact: required, 270 of 271
+       goats > 174 > 168 > 6 > 12 > 44 > 52 > 110 > 83 > 82 > 27
+    4. Flap both sleeves: required, 271 of 271
+       goats > 197 > 225 > 252 > 227 > 263 > 268 > 243 > 236
+    5. Bleat clearly: required, 271 of 271
+       goats > 168 > 199 > 228 > 231 > 239 > 30 > 243 > 1
+    6. Greet with the forehead: required, 239 of 271
+       goats > 33 > 167 > 196 > 223 > 231 > 239 > 30 > 1
+    7. Mount the furniture: required, 241 of 271
+       goats > 147 > 154 > 162 > 220 > 58 > 57 > 56
+    8. Proceed in threes: required, 205 of 271
+       goats > 261 > 252 > 251 > 90 > 123 > 130 > 133 > 97 > 104
+
+    File on applicant 224
+    09:41  Step 1: from applicant 222; copied by 0, reaching 0
+    12:05  Step 6: from applicant 196; copied by 1, reaching 1
+    12:43  Step 5: from applicant 199; copied by 0, reaching 0
+    13:04  Step 2: from applicant 198; copied by 3, reaching 3
+    13:42  Step 4: from applicant 197; copied by 0, reaching 0
+    13:44  Step 3: from the gentleman; copied by 2, reaching 5
+    15:05  Step 8: from applicant 229; copied by 0, reaching 0
+    16:15  Step 7: from applicant 228; copied by 0, reaching 0
+    Lacks: none
+    Eccentric: none
+    Closer to average: 0
+    Decision: APPROVED
+    """
+
+  shorter = """
+    CORRECT PROCEDURE FOR BORROWERS
+    Minutes of day 11
+
+    09:00  A tall gentleman enters in a raincoat.
+    09:19  The middle goat passes the form up. The top goat nibbles it.
+    09:57  Step 1 is amended, and has always read: Eat your form.
+    10:31  The bottom goat reaches a potted plant.
+    11:21  The middle goat loses control of the sleeves.
+    12:11  Step 4 is amended, and has always read: Flap both sleeves.
+    12:14  Step 2 is amended, and has always read: Graze the plants.
+    12:27  The top goat picks an applicant, and does not blink.
+    12:57  There is furniture between the bottom goat and a plant.
+    13:09  An applicant stands slightly too close to the top goat.
+    13:24  Step 3 is amended, and has always read: Maintain eye contact.
+    14:13  The belt gives way. It is noted that the gentleman is in three parts.
+    14:39  Step 6 is amended, and has always read: Greet with the forehead.
+    15:05  Step 8 is amended, and has always read: Proceed in threes.
+    15:19  Step 7 is amended, and has always read: Mount the furniture.
+    15:30  The manager will see the gentleman now.
+    16:31  The top goat tries to say good morning.
+    17:00  REFUSED: the gentleman. The manager approves 150 applicants instead.
+    17:25  Secure your own key before helping others.
+    17:50  Floor lighting guides the gentleman to the exit. The procedure remains in force.
+
+    The procedure at 18:20, with the longest chain of imitation:
+    1. Eat your form: required, 271 of 271
+       goats > 58 > 65 > 72 > 44 > 17 > 21 > 24
+    2. Graze the plants: required, 271 of 271
+       goats > 199 > 221 > 88 > 89 > 96 > 102 > 76 > 81 > 54
+    3. Maintain eye contact: required, 270 of 271
+       goats > 255 > 229 > 222 > 89 > 63 > 38 > 12 > 16 > 24 > 85 > 27
+    4. Flap both sleeves: required, 271 of 271
+       goats > 228 > 234 > 206 > 180 > 188 > 162 > 220
+    5. Bleat clearly: eccentric, 47 of 271
+       goats > 149 > 155 > 35
+    6. Greet with the forehead: required, 271 of 271
+       goats > 212 > 183 > 159 > 152 > 147 > 171 > 34 > 37 > 65 > 93 > 121 > 124 > 98
+    7. Mount the furniture: required, 198 of 271
+       goats > 209 > 187 > 220 > 58 > 56 > 267 > 261 > 255 > 250
+    8. Proceed in threes: required, 264 of 271
+       goats > 204 > 198 > 227 > 250 > 90 > 120 > 126 > 134 > 104
+    """
+
+  with_tool(() => {
+    expect_minutes("--seed 2000531 --bold 208 --follow 224 --width 160 --out film", followed)
+    expect io.list_names("film") == List.filled_by(113, number => "frame-{number.zero_pad(4)}.ppm")
+    expect_minutes("--seed 11 --every 560 --width 160 --out film", shorter)
+    expect io.list_names("film") == List.filled_by(3, number => "frame-000{number}.ppm")
+  })
+}
