@@ -298,3 +298,39 @@ test "each teacher's tag can be read when the window's edge is crowded" {
   expect teachers.size == 2 and teachers.all(tag => is_readable(frame, tag))
   check_numbers(day, who)
 }
+
+// A part of the window that's taken. They come in whole rows and columns as well as in scraps.
+type Eighth = Int where 0 <= it <= 8
+data Clutter { across: (Eighth, Eighth), down: (Eighth, Eighth) }
+
+fn Clutter.area(self) -> Area {
+  Area {
+    left: 288 + 168 * min(@across.0, @across.1),
+    top: 96 + 104 * min(@down.0, @down.1),
+    right: 288 + 168 * max(@across.0, @across.1),
+    bottom: 96 + 104 * max(@down.0, @down.1),
+  }
+}
+
+fn check_place(area: Area, taken: [Area]) {
+  expect layout.window.holds(area)
+  has_room = layout.nearest_free(area, layout.window, taken) is not none
+  expect taken.all(other => area.is_clear_of(other)) == has_room
+}
+
+test "however full the window is, every label gets a place, and a free one if there is any" (
+  clutter: [Clutter; 6],
+  followed: Borrower,
+) {
+  set_time_limit(120s)
+  day = Day.until(3, 60)
+  (view, taken) = (Camera.on(day, followed), clutter[..].map(each => each.area()))
+  for who in 0..=270 by 9 { check_place(Tag(day, view, who, taken).area, taken) }
+  arrows = annotations.glances(day, none)
+  expect not arrows.is_empty()
+  for arrow in arrows {
+    for others in [taken, [layout.window]] { check_place(Number(view, arrow, others).area, others) }
+  }
+
+  check_place(Tag(day, view, followed, [layout.window]).area, [layout.window])
+}
