@@ -27,6 +27,7 @@
 12. A bold applicant looks ten times as confident as they otherwise would, and has no other advantage.
     Nobody shares it, even in a three. `--bold` leaves no trace on a frame or a line that's made
     without it.
+13. Any borrower can be followed at any tick of any day, without a crash, and with every tag that's due.
 
 ## Other rules
 - A glance carries 5.2 m in any direction. The ten columns block it. People, plants and furniture don't.
@@ -55,7 +56,9 @@
 - A close-up keeps the goats' heading, their stare, the floor lighting and everyone's stains.
 - Nothing hides the borrower's tag. It's tied to a ring around an applicant's head, which shows even
   when they're behind something. The goats need no ring.
-- A teacher is out of view when the middle of their head is. Their tag is then at the window's edge.
+- A teacher is out of view when the middle of their head is. Their tag is then at the window's edge,
+  or in the nearest free place if there's no room there.
+- Labels overlap only if the whole window has no room for one, which no day is known to cause.
 - Each arrow has its own number, even if two join the same people. An arrow that's too short to fit
   is still left out, but its number and its teacher's tag stay.
 - The stamp is whole, and never covers the borrower, their tag or the caption. It lands on the side

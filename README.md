@@ -64,7 +64,7 @@ The rest of the day follows from who copies whom, so even the goats' verdict can
 
 ## What's proved
 These hold for every seed and every tick, whoever is bold, unless the program has stopped with a panic.
-Panics aren't ruled out, and on rare days `--follow` causes one (see REVIEWS.md).
+Panics aren't ruled out, but none is known.
 
 **Habits**
 - Every habit is first recorded for the goats, at the first tick that they're seen doing it, up to
@@ -127,8 +127,8 @@ printed words match its facts.
   that are written a slower way, for generated seeds, ticks and borrowers.
 - That a close-up is sharp, centred and keeps the borrower whole, and that the stamp is clear of them.
   Tests read the pixels of the caption, the stamp, the tags, the numbers, the checks and the gauge,
-  and check that no label overlaps another. There isn't always room for a teacher's tag, and the
-  program then panics, as with `--seed 3077 --follow 88 --tick 332`.
+  and check that no label overlaps another. Labels are also placed among generated clutter, up to a
+  window that's full, and each gets a place in it.
 - That following someone leaves the minutes as they were, and that two ordinary films have just the
   bytes that they had before there was a `--follow` or a `--bold`.
 - That a new film is never mixed with an old one, even if the disk fails, and leaves other files alone.

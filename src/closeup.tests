@@ -218,6 +218,18 @@ test "the numbers can be read for either party to the latest glance" (seed: u64,
   if day.lore.origin(learner, habit)?.sighting is some(seen) { check_numbers(day, seen.teacher) }
 }
 
+// Returns the strip that a tag would fill as it slid along the edge that a head is beyond.
+fn edge_for(tag: Area, head: Xy) -> Area {
+  (window, width, height) = (layout.window, tag.right - tag.left, tag.bottom - tag.top)
+  if head.1 < 84 { return Area { ..window, bottom: 96 + height } }
+  if head.1 > 939.9 { return Area { ..window, top: 928 - height } }
+  if head.0 < 276 {
+    Area { ..window, right: 288 + width }
+  } else {
+    Area { ..window, left: 1632 - width }
+  }
+}
+
 // Checks a close-up's labels without drawing it. Returns how many teachers are out of view.
 fn check_labels(day: Day, who: Int) -> Int {
   (labels, view) = (labels_for(day, who), Camera.on(day, who))
@@ -232,15 +244,17 @@ fn check_labels(day: Day, who: Int) -> Int {
   }
 
   var out_of_view = 0
-  for tag in labels.teachers {
+  for i, tag in labels.teachers {
     (x, y) = view.show(stage.face_of(day, tag.who).at)
     expect tag.head == (x, y)
     if 276 <= x <= 1643.9 and 84 <= y <= 939.9 { continue }
-    Area { left, top, right, bottom } = tag.area
-    expect (y < 84 and top == 96)
-      or (y > 939.9 and bottom == 928)
-      or (x < 276 and left == 288)
-      or (x > 1643.9 and right == 1632)
+    edge = edge_for(tag.area, (x, y))
+    taken = fixtures(day, view)
+      + areas[..i + 1]
+      + [labels.own.string_area()]
+      + ([who] + due).map(owner => tags.figure_area(day, view, owner))
+      + annotations.glances(day, who).map(arrow => numbers.arrowhead(view, arrow))
+    expect edge.holds(tag.area) or layout.nearest_free(tag.area, edge, taken) is none
     out_of_view += 1
   }
 
@@ -297,6 +311,7 @@ test "each teacher's tag can be read when the window's edge is crowded" {
   (frame, teachers) = (frame_following(day, who), labels_for(day, who).teachers)
   expect teachers.size == 2 and teachers.all(tag => is_readable(frame, tag))
   check_numbers(day, who)
+  expect check_labels(day, who) > 0
 }
 
 // A part of the window that's taken. They come in whole rows and columns as well as in scraps.

@@ -16,11 +16,10 @@ pub fn arrowhead(view: Camera, glance: Glance) -> Area {
 }
 
 pub fn Number.new(view: Camera, glance: Glance, taken: [Area]) -> Number {
-  claim result.habit == glance.habit and every other in taken { result.area.is_clear_of(other) }
+  claim result.habit == glance.habit and layout.is_clear_if_it_can_be(result.area, taken)
 
   anchor = view.show(canvas.curve(glance.from, glance.control, glance.to, 2)[1])
-  area = layout.nearest_free(Area.around(anchor, (38, 38)), layout.window, taken)
-    else panic("the window is full of labels")
+  area = layout.place(Area.around(anchor, (38, 38)), layout.window, taken)
   Number { habit: glance.habit, area, anchor }
 }
 

@@ -1,4 +1,5 @@
 // The tags that say who is who in a close-up. Each is on a string that leads to its owner's head.
+import arrays
 import math { tau }
 import ./borrower { Borrower }
 import ./camera { Camera }
@@ -39,9 +40,9 @@ fn edge_toward(head: Xy, size: Xy) -> Area? {
 }
 
 // Hangs a tag level with its owner's head, behind their back if there's room. If they're out of
-// view, it's at the edge of the window.
+// view, it's at the edge of the window, unless that's full.
 pub fn Tag.new(day: Day, view: Camera, who: Borrower, taken: [Area]) -> Tag {
-  claim result.who == who and every other in taken { result.area.is_clear_of(other) }
+  claim result.who == who and layout.is_clear_if_it_can_be(result.area, taken)
 
   face = stage.face_of(day, who)
   (head, scale) = (view.show(face.at), camera.zoom * face.scale)
@@ -51,13 +52,13 @@ pub fn Tag.new(day: Day, view: Camera, who: Borrower, taken: [Area]) -> Tag {
   (radius, reach) = if who == lore.goats { (56.0, 125.0) } else { (33.0, 70.0) }
   back = if face.is_mirrored { 1.0 } else { -1.0 }
   room = edge_toward(head, size) else layout.window
-  choices = [back, -back][..].filter_map(side => {
+  [behind, ahead] = arrays.map([back, -back], side => {
     wanted = Area.around((head.0 + side * (reach * scale + size.0 / 2), head.1), size)
-    spot = try layout.nearest_free(wanted, room, taken)
+    spot = layout.place(wanted, room, taken)
     (spot, spot.squared_distance(wanted))
   })
 
-  (area, _) = choices.min_by(((_, moved)) => moved) else panic("the window is full of labels")
+  area = if behind.1 <= ahead.1 { behind.0 } else { ahead.0 }
   Tag { who, area, head, radius: radius * scale }
 }
 
