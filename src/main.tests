@@ -126,6 +126,19 @@ test "whatever was in the folder and wherever the disk fails, two films are neve
   })
 }
 
+test "wherever one film has got to when another starts, it's as if they had taken turns"
+    with scenarios {
+  set_time_limit(120s)
+  with_tool(() => {
+    write_file("frames/frame-0007.ppm", "old")
+    scenarios.check_concurrent(
+      "--width 16 --every 560",
+      "--seed 11 --width 16 --every 2000 --out ./frames/",
+      busy: ["in use"],
+    )
+  })
+}
+
 test "the file follows the usual minutes, after a blank line" with scenarios {
   set_time_limit(120s)
   (options, word, who, seed, tick) = each(
