@@ -28,6 +28,7 @@
     Nobody shares it, even in a three. `--bold` leaves no trace on a frame or a line that's made
     without it.
 13. Any borrower can be followed at any tick of any day, without a crash, and with every tag that's due.
+14. Films never mix, even when they're started together.
 
 ## Other rules
 - A glance carries 5.2 m in any direction. The ten columns block it. People, plants and furniture don't.
@@ -48,6 +49,8 @@
   while their heads are too close together in the picture for it to fit.
 - The top goat stares at one applicant at a time. The dashed line shows only while they're in sight.
 - A frame is 16:9, and from 16 to 7,680 pixels wide. A film always has the first tick and the last.
+- A film whose folder is moved or renamed goes on being saved in it. If the folder is removed, the film fails.
+- A film that's killed may leave a hidden, half-saved frame. The next film in that folder removes it.
 
 ## Following a borrower
 - WHO is `goats` in lower case, or digits alone. `007` is applicant 7, and `0` and `+7` are refused.

@@ -19,6 +19,10 @@ plays well at about three frames a second. A new film first removes every `frame
 folder, so a run that's cut short leaves just the start of the new one. The exit code is 2 for a bad
 option, 1 if a frame can't be saved, and 101 if the minutes can't be written.
 
+While a film is being saved, a second film in the same folder is refused: it exits with 1, says that the
+folder is in use, and changes nothing. The folder is free as soon as the first ends, however it ends.
+Stills, `--no-frames` and films in other folders can run alongside it.
+
 ## Reading the card
 - The yellow raincoat in the red ring is the goats. They lose the ring once they're approved.
 - A thin red arrow runs from someone who was seen to someone who has just copied them. Recent
@@ -132,7 +136,8 @@ printed words match its facts.
 - That following someone leaves the minutes as they were, and that two ordinary films have just the
   bytes that they had before there was a `--follow` or a `--bold`.
 - That a new film is never mixed with an old one, even if the disk fails, and leaves other files alone.
-  Two runs at once in the same folder do mix their frames.
+  Nor do two at once mix, wherever the first has got to. A script runs real ones, by several names for
+  their folder, and kills one.
 - The options, and that the frames and the minutes are of the seed, the tick and the bold applicant
   that were asked for, whoever is followed.
 

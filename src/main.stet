@@ -1,4 +1,6 @@
 import cli
+import error
+import file_trees
 import io
 import parallel
 import ./borrower { Borrower }
@@ -87,9 +89,14 @@ fn is_frame_name(name: Str) -> Bool {
   digits.size == 4 and digits.bytes.all(digit => digit.is_digit())
 }
 
-fn remove_film(folder: Path) {
-  for name in io.list_names(folder) {
-    if is_frame_name(name) { io.remove("{folder}/{name}", durable: false) }
+// A film that's killed can leave one of these. A still's isn't one, since it may be running now.
+fn is_half_saved_frame(name: Str) -> Bool {
+  name.starts_with(".frame-") and file_trees.is_unfinished(name)
+}
+
+fn remove_film(folder: io.Folder) {
+  for name in folder.list_names() {
+    if is_frame_name(name) or is_half_saved_frame(name) { folder.remove(name, durable: false) }
   }
 }
 
@@ -98,7 +105,13 @@ fn save_still(options: Options, folder: Path, tick: Tick) {
   io.save("{folder}/tick-{tick.zero_pad(4)}.ppm", picture.ppm(), durable: false)
 }
 
-fn save_film(options: Options, folder: Path) {
+fn save_film(options: Options, path: Path) {
+  // The film keeps to the folder that it has locked, even if the name comes to mean another.
+  folder = io.Folder.open_to_edit(path)
+  _lock = folder.lock(0s) catch io.Error { reason: :busy, .. } {
+    fail error.other("{folder.name}: the folder is in use by another film")
+  }
+
   // The old film goes first, so that a run that's cut short doesn't play on into another day.
   remove_film(folder)
 
@@ -111,7 +124,7 @@ fn save_film(options: Options, folder: Path) {
     })
 
     for picture in parallel.map(moments, moment => card.frame(blank, moment, followed).ppm()) {
-      io.save("{folder}/{frame_name(saved)}", picture, durable: false)
+      folder.save(frame_name(saved), picture, durable: false)
       saved += 1
     }
   }

@@ -139,6 +139,18 @@ test "wherever one film has got to when another starts, it's as if they had take
   })
 }
 
+test "a film clears away the frame that a killed one was saving, and not a still's" with scenarios {
+  with_tool(() => {
+    kept: List<Text> = [".frame-notes", ".tick-0005.ppm.716ed0f6ad52dea3.saving~"]
+    for name in kept + [".frame-0005.ppm.716ed0f6ad52dea3.saving~"] {
+      write_file("frames/{name}", "half")
+    }
+
+    expect run_command("--width 16 --every 2000").exit_code == 0
+    expect io.list_names("frames") == kept + ["frame-0000.ppm", "frame-0001.ppm"]
+  })
+}
+
 test "the file follows the usual minutes, after a blank line" with scenarios {
   set_time_limit(120s)
   (options, word, who, seed, tick) = each(
