@@ -349,3 +349,43 @@ test "however full the window is, every label gets a place, and a free one if th
 
   check_place(Tag(day, view, followed, [layout.window]).area, [layout.window])
 }
+
+// Returns just the hall of a close-up, with the arrows of `who` and no labels.
+fn bare_hall(day: Day, view: Camera, who: Borrower) -> Canvas {
+  var pen = Canvas.new(1920, 1080, 1)
+  pen.place(view.placement(), (edit hall) => stage.draw(edit hall, day, who))
+  pen
+}
+
+fn distance_to(area: Area, point: Xy) -> F64 {
+  (x, y) = point
+  (x - x.clamp(F64(area.left), F64(area.right))).hypot(y - y.clamp(F64(area.top), F64(area.bottom)))
+}
+
+// Checks that the gentleman's string can be followed from his tag to the yellow of his raincoat.
+// Returns how far that is.
+fn follow_string(day: Day, who: Borrower) -> F64 {
+  tag = labels_for(day, who).teachers.first_where(each => each.who == 0)
+    else panic("he's a teacher")
+  (frame, view) = (frame_following(day, who), Camera.on(day, who))
+  var stencil = Canvas.new(1920, 1080, 1)
+  tag.draw_string(edit stencil, ink.green)
+  string = points_in((276, 0), (1368, 940))
+    .filter(point => stencil.color_at(point) == ink.green and distance_to(tag.area, point) > 0)
+
+  end = string.max_by(point => distance_to(tag.area, point))
+    else panic("the string is under the tag")
+  ((left, _), (right, bottom)) = stands(day)[0].extent(0)
+  expect view.show((left, bottom)).0 < end.0 < view.show((right, bottom)).0
+  expect 84 < end.1 < view.show((left, bottom)).1
+  hall = bare_hall(day, view, who)
+  expect reading.area_of(hall, ink.yellow, (end.0 - 4, end.1 - 4), (9, 9)) >= 9
+  expect is_readable(frame, tag) and string.size > 100
+  expect string.all(point => frame.color_at(point) == ink.white)
+  distance_to(tag.area, end)
+}
+
+test "the gentleman's tag is beside his raincoat when his head is out of view" {
+  set_time_limit(120s)
+  expect follow_string(Day.until(3850, 512), 131) < 50
+}
