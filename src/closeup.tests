@@ -362,30 +362,65 @@ fn distance_to(area: Area, point: Xy) -> F64 {
   (x - x.clamp(F64(area.left), F64(area.right))).hypot(y - y.clamp(F64(area.top), F64(area.bottom)))
 }
 
-// Checks that the gentleman's string can be followed from his tag to the yellow of his raincoat.
-// Returns how far that is.
-fn follow_string(day: Day, who: Borrower) -> F64 {
+// Returns the pixels of the raincoat and its lining, when they hang from above the window.
+fn raincoat_pixels(day: Day, view: Camera) -> List<Xy> {
+  var pen = Canvas.new(1920, 1080, 1)
+  pen.place(view.placement(), (edit hall) => stage.draw_goats(edit hall, day))
+  points_in((276, 84), (1368, 280)).filter(point => pen.color_at(point).rgb is 0xffc81e | 0xd9990a)
+}
+
+// Checks that the gentleman's string can be followed from his tag to a part of his raincoat that
+// shows. Returns how far the tag is from the raincoat, or none if hardly any of that shows.
+fn follow_string(day: Day, who: Borrower) -> F64? {
+  view = Camera.on(day, who)
+  (hall, raincoat) = (bare_hall(day, view, who), raincoat_pixels(day, view))
+  in_sight = raincoat.filter(point => hall.color_at(point).rgb is 0xffc81e | 0xd9990a)
+  if in_sight.count(point => point.0 > 700 or point.1 > 150) < 600 { return none }
+
   tag = labels_for(day, who).teachers.first_where(each => each.who == 0)
     else panic("he's a teacher")
-  (frame, view) = (frame_following(day, who), Camera.on(day, who))
   var stencil = Canvas.new(1920, 1080, 1)
   tag.draw_string(edit stencil, ink.green)
-  string = points_in((276, 0), (1368, 940))
+  string = points_in((276, 0), (1368, 500))
     .filter(point => stencil.color_at(point) == ink.green and distance_to(tag.area, point) > 0)
 
-  end = string.max_by(point => distance_to(tag.area, point))
-    else panic("the string is under the tag")
-  ((left, _), (right, bottom)) = stands(day)[0].extent(0)
-  expect view.show((left, bottom)).0 < end.0 < view.show((right, bottom)).0
-  expect 84 < end.1 < view.show((left, bottom)).1
-  hall = bare_hall(day, view, who)
-  expect reading.area_of(hall, ink.yellow, (end.0 - 4, end.1 - 4), (9, 9)) >= 9
+  frame = frame_following(day, who)
   expect is_readable(frame, tag) and string.size > 100
-  expect string.all(point => frame.color_at(point) == ink.white)
-  distance_to(tag.area, end)
+  expect string.all(point => point.1 > 84 and reading.is_close(frame.color_at(point), ink.white))
+  end = string.max_by(point => distance_to(tag.area, point)) else panic("it has a string")
+  expect in_sight.count(point => (point.0 - end.0).hypot(point.1 - end.1) < 7) >= 20
+  raincoat.map(point => distance_to(tag.area, point)).min()
 }
 
 test "the gentleman's tag is beside his raincoat when his head is out of view" {
   set_time_limit(120s)
-  expect follow_string(Day.until(3850, 512), 131) < 50
+  expect follow_string(Day.until(3850, 512), 131) is some(gap) and gap < 45
+}
+
+// Returns everyone who has just copied the gentleman, and whose close-up leaves out his head.
+fn copiers_below_him(day: Day) -> List<Int> {
+  head = stage.face_of(day, 0).at
+  arrows_due(day, 0)
+    .map(((_, learner, _)) => learner)
+    .filter(who => Camera.on(day, who).show(head).1 < 84)
+}
+
+test "whenever just his raincoat is in view, his tag is near it and tied to it" (
+  seed: u64,
+  bold: crowd.Number?,
+  from: clock.Tick,
+) {
+  set_time_limit(120s)
+  var day = Day.until(seed, from * 2 / 3, bold)
+  while day.tick < 967 and copiers_below_him(day).is_empty() { day.advance() }
+  for who in copiers_below_him(day).first_items(1) {
+    if follow_string(day, who) is some(gap) { expect gap < 100 }
+  }
+}
+
+// He's beside the caption, behind a row of applicants, and behind them with his coat open.
+test "his string finds a part of the raincoat that nothing hides" {
+  set_time_limit(120s)
+  (seed, bold, who, tick) = each((99, 154, 229, 718), (23, 42, 119, 539), (5, 186, 56, 718))
+  expect follow_string(Day.until(u64(seed), tick, bold), who) is some(gap) and gap < 45
 }

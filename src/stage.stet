@@ -128,7 +128,7 @@ fn goats_body(day: Day) -> Placement {
   }
 }
 
-fn draw_goats(edit pen: Canvas, day: Day) {
+pub fn draw_goats(edit pen: Canvas, day: Day) {
   claim before raincoat.draw(_, shown) {
     not day.looks.is_empty() and shown.doing == day.looks[lore.goats].doing
   }
