@@ -60,7 +60,12 @@
 - Nothing hides the borrower's tag. It's tied to a ring around an applicant's head, which shows even
   when they're behind something. The goats need no ring.
 - A teacher is out of view when the middle of their head is. Their tag is then at the window's edge,
-  or in the nearest free place if there's no room there.
+  or in the nearest free place if there's no room there, unless it's tied to the raincoat.
+- The gentleman's raincoat is in view if a patch of it or its lining, about six pixels square on a card
+  1,920 wide, is in the window. His hooves don't count. His tag leaves about 30 such pixels for its string,
+  and goes a little farther if that lets the string be seen. If the whole raincoat is behind something,
+  the string leads to where it is.
+- The caption keeps its corner, even over a teacher.
 - Labels overlap only if the whole window has no room for one, which no day is known to cause.
 - Each arrow has its own number, even if two join the same people. An arrow that's too short to fit
   is still left out, but its number and its teacher's tag stay.

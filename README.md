@@ -38,7 +38,8 @@ option. It changes nothing about the day.
 - The hall is a close-up of the borrower, three times as large, with their name and the time in its
   corner. They wear an orange tag, and an applicant's is tied to a ring around their head.
 - Only their own arrows of imitation are drawn, each with its step's number. Whoever they've just
-  copied has a white tag, at the window's edge if out of view.
+  copied has a white tag, at the window's edge if out of view and there's room. If the gentleman's head
+  is out of view and his raincoat isn't, his tag is tied to the raincoat, in the nearest free place.
 - A panel has a green check once they have its habit. The gauge and the stamp are theirs, by name.
 
 Their file is printed after the minutes:

@@ -10,6 +10,7 @@ import ./habits { Habit }
 import ./ink
 import ./layout { Area }
 import ./lettering
+import ./lore
 import ./numbers { Number }
 import ./scenery
 import ./stage
@@ -53,11 +54,18 @@ fn Labels.new(day: Day, view: Camera, who: Borrower) -> Labels {
 
   var labels = Labels { own: Tag(day, view, who, taken), teachers: [], numbers: [] }
   taken.extend([labels.own.area, labels.own.string_area()])
+
+  // A tag on the raincoat is placed first and drawn last, so that no other covers its string.
+  tied = if teachers.has(lore.goats) { Tag.on_raincoat(day, view, who, taken) } else { none }
+  if tied is some(tag) { taken.extend([tag.area, tag.string_area().grown(5, 0)]) }
   for teacher in teachers {
+    if teacher == tied?.who { continue }
     tag = Tag(day, view, teacher, taken)
     taken.push(tag.area)
     labels.teachers.push(tag)
   }
+
+  if tied is some(tag) { labels.teachers.push(tag) }
 
   for arrow in arrows {
     number = Number(view, arrow, taken)

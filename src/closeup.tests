@@ -248,14 +248,22 @@ fn check_labels(day: Day, who: Int) -> Int {
     (x, y) = view.show(stage.face_of(day, tag.who).at)
     expect tag.head == (x, y)
     if 276 <= x <= 1643.9 and 84 <= y <= 939.9 { continue }
+    out_of_view += 1
+    if tag.knot is some(knot) {
+      expect tag.who == 0 and 276 < knot.0 < 1643 and 84 < knot.1 < 939
+      continue
+    }
+
     edge = edge_for(tag.area, (x, y))
     taken = fixtures(day, view)
       + areas[..i + 1]
+      + labels.teachers
+        .filter(each => each.knot is not none)
+        .flat_map(each => [each.area, each.string_area().grown(5, 0)])
       + [labels.own.string_area()]
       + ([who] + due).map(owner => tags.figure_area(day, view, owner))
       + annotations.glances(day, who).map(arrow => numbers.arrowhead(view, arrow))
     expect edge.holds(tag.area) or layout.nearest_free(tag.area, edge, taken) is none
-    out_of_view += 1
   }
 
   out_of_view

@@ -18,6 +18,23 @@ fn Area.moved(self, across: Int, down: Int) -> Area {
   Area { left: @left + across, top: @top + down, right: @right + across, bottom: @bottom + down }
 }
 
+// Returns the smallest area that has all of these points, or none if there aren't any.
+pub fn Area.spanning(points: [Xy]) -> Area? {
+  (xs, ys) =
+    (points.map(point => canvas.whole(point.0)), points.map(point => canvas.whole(point.1)))
+  Area { left: try xs.min(), top: try ys.min(), right: try xs.max() + 1, bottom: try ys.max() + 1 }
+}
+
+pub fn Area.grown(self, across: Int, down: Int) -> Area {
+  Area { left: @left - across, top: @top - down, right: @right + across, bottom: @bottom + down }
+}
+
+// Returns how far a point is from the nearest part of the area.
+pub fn Area.gap_to(self, point: Xy) -> F64 {
+  (x, y) = point
+  max(max(F64(@left) - x, x - F64(@right)), 0).hypot(max(max(F64(@top) - y, y - F64(@bottom)), 0))
+}
+
 pub fn Area.holds(self, other: Area) -> Bool {
   @left <= other.left and other.right <= @right and @top <= other.top and other.bottom <= @bottom
 }
@@ -70,7 +87,18 @@ pub fn nearest_free(wanted: Area, room: Area, taken: [Area]) -> Area? {
     not has_place_for(wanted, room, taken)
   }
 
-  // In each direction, the best place is either where it's wanted or up against something.
+  free_places(wanted, room, taken).min_by(spot => spot.squared_distance(wanted))
+}
+
+// Returns the free places that are worth comparing. In each direction, the best is either where
+// it's wanted or up against something.
+pub fn free_places(wanted: Area, room: Area, taken: [Area]) -> List<Area> {
+  claim every spot in result {
+    room.holds(spot) and spot.is_same_size(wanted) and is_free(spot, taken)
+  }
+
+  claim if result.is_empty() { not has_place_for(wanted, room, taken) }
+
   var acrosses: List<Int> = [0, room.left - wanted.left, room.right - wanted.right]
   var downs: List<Int> = [0, room.top - wanted.top, room.bottom - wanted.bottom]
   for done, other in taken {
@@ -93,7 +121,6 @@ pub fn nearest_free(wanted: Area, room: Area, taken: [Area]) -> Area? {
   acrosses
     .flat_map(across => downs.map(down => wanted.moved(across, down)))
     .filter(spot => room.holds(spot) and taken.all(other => spot.is_clear_of(other)))
-    .min_by(spot => spot.squared_distance(wanted))
 }
 
 // Whether these include each move that brings `wanted` up against something to its left or above.

@@ -13,6 +13,8 @@ const top_fur = rgb(0xfffdf6)
 const horn = rgb(0xc9a877)
 const lining = rgb(0xd9990a)
 
+pub fn is_cloth(color: Color) -> Bool { color == ink.yellow or color == lining }
+
 pub fn draw(edit pen: Canvas, pose: Pose) {
   legs(
     edit pen,

@@ -1,4 +1,4 @@
-// The tags that say who is who in a close-up. Each is on a string that leads to its owner's head.
+// The tags that say who is who in a close-up. Each is on a string that leads to its owner.
 import arrays
 import math { tau }
 import ./borrower { Borrower }
@@ -9,17 +9,21 @@ import ./ink
 import ./layout { Area }
 import ./lettering
 import ./lore
+import ./raincoat
 import ./scenery
 import ./stage
 
 const letter_size = 22.0
 
-// `head` and `radius` are those of a circle on the card, around its owner's head.
-pub data Tag { who: Borrower, area: Area, head: Xy, radius: F64 }
+// `head` and `radius` are those of a circle on the card, around its owner's head. The string leads
+// there, unless it has a `knot` on the raincoat.
+pub data Tag { who: Borrower, area: Area, head: Xy, radius: F64, knot: Xy? = none }
 
 fn text_for(who: Borrower) -> Text {
   if who == lore.goats { borrower.name(who) } else { "{who}" }
 }
+
+fn size_for(who: Borrower) -> Xy { (lettering.width_of(text_for(who), letter_size) + 34, 48) }
 
 // Returns the area that has to be left clear for a borrower's head and body to be seen.
 pub fn figure_area(day: Day, view: Camera, who: Borrower) -> Area {
@@ -46,7 +50,7 @@ pub fn Tag.new(day: Day, view: Camera, who: Borrower, taken: [Area]) -> Tag {
 
   face = stage.face_of(day, who)
   (head, scale) = (view.show(face.at), camera.zoom * face.scale)
-  size = (lettering.width_of(text_for(who), letter_size) + 34, 48.0)
+  size = size_for(who)
 
   // The tag is beyond the reach of a flapping sleeve.
   (radius, reach) = if who == lore.goats { (56.0, 125.0) } else { (33.0, 70.0) }
@@ -62,10 +66,57 @@ pub fn Tag.new(day: Day, view: Camera, who: Borrower, taken: [Area]) -> Tag {
   Tag { who, area, head, radius: radius * scale }
 }
 
+// Ties the gentleman's tag to his raincoat. Returns none unless that's in view and his head isn't.
+pub fn Tag.on_raincoat(day: Day, view: Camera, followed: Borrower, taken: [Area]) -> Tag? {
+  claim if result is some(tag) {
+    tag.who == lore.goats and layout.is_clear_if_it_can_be(tag.area, taken)
+  }
+
+  (head, size) = (view.show(stage.face_of(day, lore.goats).at), size_for(lore.goats))
+  if edge_toward(head, size) is none { return none }
+  knots = cloth_in(view, (edit hall) => stage.draw_goats(edit hall, day))
+
+  // The margin leaves a length of string to be seen.
+  kept_clear = taken + [(try Area.spanning(knots)).grown(30, 30)]
+  in_sight = cloth_in(view, (edit hall) => stage.draw(edit hall, day, followed))
+  figure = figure_area(day, view, lore.goats)
+  obstacles = taken.filter(other => other != figure)
+
+  // It gets the shortest string that nothing hides. Failing that, at least the knot should show.
+  choices = knots.flat_map(knot => {
+    is_hidden = not in_sight.has(knot) or obstacles.any(other => other.gap_to(knot) == 0)
+    wanted = Area.around(knot, size)
+    layout.free_places(wanted, layout.window, kept_clear).map(area => {
+      tag = Tag { who: lore.goats, area, head, radius: 0, knot }
+      is_crossed = obstacles.any(other => not tag.string_area().is_clear_of(other))
+      (tag, (is_hidden, is_crossed, area.gap_to(knot), area.squared_distance(wanted)))
+    })
+  })
+
+  (tag, _) = try choices.min_by(((_, faults)) => faults)
+  tag
+}
+
+// Returns the places in the window where a drawing of the hall has the raincoat's colors. It looks
+// at a coarse picture of its own, so that the answer is the same for a frame of any width.
+fn cloth_in(view: Camera, draw: fn(edit Canvas)) -> List<Xy> {
+  (cell, right, bottom) =
+    (6, canvas.whole(scenery.bottom_right.0), canvas.whole(scenery.bottom_right.1))
+  var pen = Canvas.new(right / cell + 1, bottom / cell + 1, 1 / F64(cell)), places = List<Xy>()
+  pen.place(view.placement(), draw)
+  for y in canvas.whole(scenery.top_left.1) + cell / 2..bottom by cell {
+    for x in canvas.whole(scenery.top_left.0) + cell / 2..right by cell {
+      if raincoat.is_cloth(pen.color_at((F64(x), F64(y)))) { places.push((F64(x), F64(y))) }
+    }
+  }
+
+  places
+}
+
 pub fn Tag.string_area(self) -> Area {
-  from = @area.center()
-  size = ((from.0 - @head.0).abs(), (from.1 - @head.1).abs() + 10)
-  Area.around(canvas.between(from, @head, 0.5), size)
+  (from, to) = (@area.center(), @knot else @head)
+  size = ((from.0 - to.0).abs(), (from.1 - to.1).abs() + 10)
+  Area.around(canvas.between(from, to, 0.5), size)
 }
 
 // Draws the string, and the ring that it's tied to. Nobody needs a ring to pick out the goats.
@@ -73,7 +124,7 @@ pub fn Tag.draw_string(self, edit pen: Canvas, color: Color) {
   from = @area.center()
   angle = (from.1 - @head.1).atan2(from.0 - @head.0)
   ring = pen.arc(@head, (@radius, @radius), angle, angle + tau)
-  path: List<Xy> = if @who == lore.goats { [from, ring[0]] } else { [from] + ring }
+  path: List<Xy> = if @who == lore.goats { [from, @knot else ring[0]] } else { [from] + ring }
   pen.line(path, 10, ink.navy)
   pen.line(path, 6, color)
 }
