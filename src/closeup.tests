@@ -361,7 +361,11 @@ test "however full the window is, every label gets a place, and a free one if th
 // Returns just the hall of a close-up, with the arrows of `who` and no labels.
 fn bare_hall(day: Day, view: Camera, who: Borrower) -> Canvas {
   var pen = Canvas.new(1920, 1080, 1)
-  pen.place(view.placement(), (edit hall) => stage.draw(edit hall, day, who))
+  pen.place(view.placement(), (edit hall) => {
+    scenery.draw(edit hall)
+    stage.draw(edit hall, day, who)
+  })
+
   pen
 }
 
@@ -431,4 +435,19 @@ test "his string finds a part of the raincoat that nothing hides" {
   set_time_limit(120s)
   (seed, bold, who, tick) = each((99, 154, 229, 718), (23, 42, 119, 539), (5, 186, 56, 718))
   expect follow_string(Day.until(u64(seed), tick, bold), who) is some(gap) and gap < 45
+}
+
+test "a teacher's head and ring show, though they're where the stamp usually lands" {
+  set_time_limit(120s)
+  day = Day.until(16, 960)
+  (frame, hall) = (frame_following(day, 107), bare_hall(day, Camera.on(day, 107), 107))
+  [tag] = labels_for(day, 107).teachers else panic("there's one teacher")
+  expect tag.who == 165 and is_readable(frame, tag)
+  for step in 0..16 {
+    (across, down) = ((tau * F64(step) / 16).cos(), (tau * F64(step) / 16).sin())
+    expect frame.color_at((tag.head.0 + tag.radius * across, tag.head.1 + tag.radius * down))
+      == ink.white
+    on_head = (tag.head.0 + 8 * across, tag.head.1 + 8 * down)
+    expect frame.color_at(on_head) == hall.color_at(on_head)
+  }
 }
