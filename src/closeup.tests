@@ -451,3 +451,52 @@ test "a teacher's head and ring show, though they're where the stamp usually lan
     expect frame.color_at(on_head) == hall.color_at(on_head)
   }
 }
+
+fn stamp_for(day: Day, who: Borrower) -> Xy { stamp_center(Camera.on(day, who)) }
+
+// Whether a stamp that's drawn here inks any pixel within `reach` of a tagged head.
+fn is_inked(day: Day, stamp: Xy, tag: Tag, reach: F64) -> Bool {
+  var pen = Canvas.new(140, 140, 1)
+  pen.rectangle((0, 0), (140, 140), ink.sky)
+  ceremony.named_stamp(edit pen, day, 0, (stamp.0 - tag.head.0 + 70, stamp.1 - tag.head.1 + 70))
+  points_in((0, 0), (140, 140))
+    .any(((x, y)) => (x - 70).hypot(y - 70) < reach and pen.color_at((x, y)) != ink.sky)
+}
+
+// Checks the stamp of everyone who has a teacher. Returns how many have moved.
+fn check_stamps(day: Day) -> Int {
+  all = stands(day)
+  List.filled_by(270, i => i + 1).count(who => {
+    if arrows_due(day, who).all(((_, learner, _)) => learner != who) { return false }
+    (labels, view, stamp) = (labels_for(day, who), Camera.on(day, who), stamp_for(day, who))
+    usual: Xy = (if view.center.0 <= 960 { 522 } else { 1398 }, 250)
+
+    // A ring's ink reaches five pixels beyond its radius. The next pixel could go either way.
+    expect labels.teachers.all(tag => not is_inked(day, stamp, tag, tag.radius + 4))
+    if stamp == usual { return false }
+    expect labels.teachers.any(tag => is_inked(day, usual, tag, tag.radius + 6))
+
+    (area, (low, high)) = (Area.around(stamp, largest_stamp), all[who].extent(who))
+    expect layout.window.holds(area) and area.is_clear_of(caption_area)
+    expect are_apart(
+      ((F64(area.left), F64(area.top)), (F64(area.right), F64(area.bottom))),
+      (view.show(low), view.show(high)),
+    )
+    expect ([labels.own] + labels.teachers).all(tag => area.is_clear_of(tag.area))
+    expect area.is_clear_of(labels.own.string_area())
+      and labels.numbers.all(number => area.is_clear_of(number.area))
+    true
+  })
+}
+
+test "the stamp covers no teacher's head or ring, and moves only if it would have" (
+  seed: u64,
+  bold: crowd.Number?,
+) {
+  set_time_limit(120s)
+  var day = Day.until(seed, clock.closing, bold)
+  while day.tick < clock.closing + 8 {
+    _ = check_stamps(day)
+    day.advance()
+  }
+}
