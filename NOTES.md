@@ -70,5 +70,7 @@
 - Each arrow has its own number, even if two join the same people. An arrow that's too short to fit
   is still left out, but its number and its teacher's tag stay.
 - The stamp is whole, and never covers the borrower, their tag or the caption. It lands on the side
-  away from the manager.
+  away from the manager, unless it would cover a tagged teacher's head or ring there. It then takes the
+  nearest place that's clear of them all, and of their bodies, their tags and the arrows if it can. If no
+  place is clear, it stays. Each frame decides afresh, so in a film it can jump, and it's back by 17:04.
 - A file lists habits by tick and then by step, so two in the same minute may be out of step order.

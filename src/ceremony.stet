@@ -15,6 +15,8 @@ import ./scenery { above, standing_at }
 
 const rostrum = Point { x: hall.aisle_x, y: 170 }
 const roof_height = 370.0
+const named_size: Xy = (350, 116)
+const plate_corner = 16.0
 
 // Returns how far along a part of the ceremony is, from 0 to 1. Its ticks count from closing time.
 fn progress(day: Day, from: Int, to: Int) -> F64 {
@@ -150,10 +152,20 @@ pub fn named_stamp(edit pen: Canvas, day: Day, who: Borrower, center: Xy) {
   is_approved = day.verdict_on(who) else return
   (word, color) = wording(is_approved)
   pen.place(landing(day, center), (edit mark) => {
-    plate(edit mark, (350, 116), color)
+    plate(edit mark, named_size, color)
     lettering.write(edit mark, word, (0, 4), 42, color, :center)
     lettering.write(edit mark, borrower.name(who), (0, 38), 20, color, :center)
   })
+}
+
+// Returns how far a point is from a close-up's stamp as it's drawn now. Under it, that's negative.
+pub fn gap_to_named_stamp(day: Day, center: Xy, point: Xy) -> F64 {
+  Placement { scale, turn, .. } = landing(day, center)
+  (x, y) =
+    Placement { scale: 1 / scale, turn: -turn }.locate((point.0 - center.0, point.1 - center.1))
+  across = max(x.abs() - (named_size.0 / 2 - plate_corner), 0)
+  down = max(y.abs() - (named_size.1 / 2 - plate_corner), 0)
+  scale * (across.hypot(down) - plate_corner)
 }
 
 fn wording(is_approved: Bool) -> (Str, Color) {
@@ -167,6 +179,6 @@ fn landing(day: Day, center: Xy) -> Placement {
 
 fn plate(edit pen: Canvas, size: Xy, color: Color) {
   (width, height) = size
-  pen.rectangle((-width / 2, -height / 2), size, color, 16)
+  pen.rectangle((-width / 2, -height / 2), size, color, plate_corner)
   pen.rectangle((8 - width / 2, 8 - height / 2), (width - 16, height - 16), ink.white, 9)
 }

@@ -16,8 +16,8 @@ import ./scenery
 import ./stage
 import ./tags { Tag }
 
-// The caption and the stamp keep to the top of the window. The hall has so much wall above it that
-// the borrower is never higher than the middle.
+// The caption keeps to the top of the window, and the stamp usually does. The hall has so much wall
+// above it that the borrower is never higher than the middle.
 const caption_area = Area { left: 288, top: 94, right: 688, bottom: 140 }
 const largest_stamp: Xy = (480, 210)
 
@@ -33,14 +33,14 @@ pub fn draw(edit pen: Canvas, day: Day, who: Borrower) {
   for number in labels.numbers { number.draw_string(edit pen) }
   for tag in labels.teachers { tag.draw_string(edit pen, ink.white) }
   labels.own.draw_string(edit pen, ink.orange)
-  ceremony.named_stamp(edit pen, day, who, stamp_center(view))
+  ceremony.named_stamp(edit pen, day, who, labels.stamp)
   caption(edit pen, day, who)
   for number in labels.numbers { number.draw(edit pen) }
   for tag in labels.teachers { tag.draw(edit pen, ink.white) }
   labels.own.draw(edit pen, ink.orange)
 }
 
-data Labels { own: Tag, teachers: List<Tag>, numbers: List<Number> }
+data Labels { own: Tag, stamp: Xy, teachers: List<Tag>, numbers: List<Number> }
 
 // Gives each label in turn the best place that's left.
 fn Labels.new(day: Day, view: Camera, who: Borrower) -> Labels {
@@ -49,11 +49,19 @@ fn Labels.new(day: Day, view: Camera, who: Borrower) -> Labels {
 
   arrows = annotations.glances(day, who)
   teachers = teachers_of(who, arrows)
-  var taken = fixtures(day, view) + arrows.map(arrow => numbers.arrowhead(view, arrow))
+  var taken = arrows.map(arrow => numbers.arrowhead(view, arrow))
   for owner in [who] + teachers { taken.push(tags.figure_area(day, view, owner)) }
 
-  var labels = Labels { own: Tag(day, view, who, taken), teachers: [], numbers: [] }
-  taken.extend([labels.own.area, labels.own.string_area()])
+  own = Tag(day, view, who, fixtures(day, usual_stamp(view)) + taken)
+  taken.extend([own.area, own.string_area()])
+  var labels = Labels {
+    own,
+    stamp: stamp_center(day, view, own, arrows),
+    teachers: [],
+    numbers: [],
+  }
+
+  taken = fixtures(day, labels.stamp) + taken
 
   // A tag on the raincoat is placed first and drawn last, so that no other covers its string.
   tied = if teachers.has(lore.goats) { Tag.on_raincoat(day, view, who, taken) } else { none }
@@ -98,15 +106,41 @@ spec fn has_just_taught(day: Day, teacher: Int, learner: Int) -> Bool {
   }
 }
 
-// Returns the areas that are spoken for before any label is placed.
-fn fixtures(day: Day, view: Camera) -> List<Area> {
+// Returns the areas of the caption, and of the stamp if it has landed.
+fn fixtures(day: Day, stamp: Xy) -> List<Area> {
   if day.approvals is none { return [caption_area] }
-  [caption_area, Area.around(stamp_center(view), largest_stamp)]
+  [caption_area, Area.around(stamp, largest_stamp)]
 }
 
-// The stamp lands on the side that's away from the manager and the clock.
-fn stamp_center(view: Camera) -> Xy {
+// That's on the side away from the manager and the clock.
+fn usual_stamp(view: Camera) -> Xy {
   (if view.center.0 <= 960 { 522 } else { 1398 }, 250)
+}
+
+// The stamp leaves its usual place only if it would cover a teacher's head or ring there.
+fn stamp_center(day: Day, view: Camera, own: Tag, arrows: [annotations.Glance]) -> Xy {
+  usual = usual_stamp(view)
+  if day.approvals is none { return usual }
+
+  // These are the teachers' tags as they'd hang if nothing were in the way.
+  teachers = teachers_of(own.who, arrows).map(teacher => Tag(day, view, teacher, []))
+  if teachers.all(tag => ceremony.gap_to_named_stamp(day, usual, tag.head) >= tag.outer_radius()) {
+    return usual
+  }
+
+  // It spares their bodies, their tags and the arrows too, if it can.
+  needed = [caption_area, own.area, own.string_area(), tags.whole_figure_area(day, view, own.who)]
+    + teachers.map(tag => tag.ring_area())
+  wished = teachers.flat_map(tag => [tags.figure_area(day, view, tag.who), tag.area])
+    + arrows.filter_map(arrow => Area.spanning([
+      view.show(arrow.from),
+      view.show(arrow.control),
+      view.show(arrow.to),
+    ]))
+  wanted = Area.around(usual, largest_stamp)
+  spot = layout.nearest_free(wanted, layout.window, needed + wished)
+    else layout.nearest_free(wanted, layout.window, needed)
+  spot?.center() else usual
 }
 
 fn caption(edit pen: Canvas, day: Day, who: Borrower) {

@@ -90,7 +90,7 @@ fn are_apart(one: (Xy, Xy), other: (Xy, Xy)) -> Bool {
   right <= low.0 or high.0 <= left or bottom <= low.1 or high.1 <= top
 }
 
-test "the stamp is whole, and clear of the caption, the manager and whoever is followed" {
+test "in its usual place, the stamp is whole, and clear of the caption, the manager and whoever is followed" {
   set_time_limit(120s)
   var day = Day.until(each(3, 11), clock.closing)
   manager = inked_box((edit pen) => ceremony.manager(edit pen, day))
@@ -111,7 +111,7 @@ test "the stamp is whole, and clear of the caption, the manager and whoever is f
   while day.tick < clock.last {
     for who, stand in stands(day) {
       view = Camera.on(day, who)
-      stamp = stamps[Int(stamp_center(view).0 == 1398)]
+      stamp = stamps[Int(usual_stamp(view).0 == 1398)]
       for (low, high) in [stand.extent(who), manager] {
         expect are_apart(stamp, (view.show(low), view.show(high)))
       }
@@ -160,7 +160,7 @@ test "each tag is level with its owner's head and beside it, and rings nobody el
   all = stands(day)
   for who, stand in all {
     view = Camera.on(day, who)
-    tag = Tag(day, view, who, fixtures(day, view) + [tags.figure_area(day, view, who)])
+    tag = Tag(day, view, who, fixtures(day, usual_stamp(view)) + [tags.figure_area(day, view, who)])
     (x, y) = tag.area.center()
     gap = (x - tag.head.0).abs() - tag.area.size().0 / 2
     expect y.is_near(tag.head.1, 1) and tag.radius < gap < 500 * stand.scale
@@ -240,7 +240,7 @@ fn check_labels(day: Day, who: Int) -> Int {
     [labels.own.area] + labels.teachers.map(tag => tag.area) + labels.numbers.map(each => each.area)
   for i, area in areas {
     expect 276 < area.left and area.right < 1643 and 84 < area.top and area.bottom < 939
-    expect (fixtures(day, view) + areas[..i]).all(other => area.is_clear_of(other))
+    expect (fixtures(day, labels.stamp) + areas[..i]).all(other => area.is_clear_of(other))
   }
 
   var out_of_view = 0
@@ -255,7 +255,7 @@ fn check_labels(day: Day, who: Int) -> Int {
     }
 
     edge = edge_for(tag.area, (x, y))
-    taken = fixtures(day, view)
+    taken = fixtures(day, labels.stamp)
       + areas[..i + 1]
       + labels.teachers
         .filter(each => each.knot is not none)
@@ -450,9 +450,11 @@ test "a teacher's head and ring show, though they're where the stamp usually lan
     on_head = (tag.head.0 + 8 * across, tag.head.1 + 8 * down)
     expect frame.color_at(on_head) == hall.color_at(on_head)
   }
-}
 
-fn stamp_for(day: Day, who: Borrower) -> Xy { stamp_center(Camera.on(day, who)) }
+  ((x, y), turn) = (labels_for(day, 107).stamp, -tau / 50)
+  at = (x - 5.2 * turn.sin(), y + 5.2 * turn.cos())
+  expect says(frame, "Refused", at, 42 * 1.3, ink.red, turn: turn) and check_stamps(day) > 0
+}
 
 // Whether a stamp that's drawn here inks any pixel within `reach` of a tagged head.
 fn is_inked(day: Day, stamp: Xy, tag: Tag, reach: F64) -> Bool {
@@ -468,7 +470,8 @@ fn check_stamps(day: Day) -> Int {
   all = stands(day)
   List.filled_by(270, i => i + 1).count(who => {
     if arrows_due(day, who).all(((_, learner, _)) => learner != who) { return false }
-    (labels, view, stamp) = (labels_for(day, who), Camera.on(day, who), stamp_for(day, who))
+    (labels, view) = (labels_for(day, who), Camera.on(day, who))
+    stamp = labels.stamp
     usual: Xy = (if view.center.0 <= 960 { 522 } else { 1398 }, 250)
 
     // A ring's ink reaches five pixels beyond its radius. The next pixel could go either way.

@@ -1,6 +1,7 @@
 // The tags that say who is who in a close-up. Each is on a string that leads to its owner.
 import arrays
 import math { tau }
+import ./annotations
 import ./borrower { Borrower }
 import ./camera { Camera }
 import ./canvas { Canvas, Color, Xy }
@@ -14,6 +15,7 @@ import ./scenery
 import ./stage
 
 const letter_size = 22.0
+const string_width = 10.0
 
 // `head` and `radius` are those of a circle on the card, around its owner's head. The string leads
 // there, unless it has a `knot` on the raincoat.
@@ -31,6 +33,12 @@ pub fn figure_area(day: Day, view: Camera, who: Borrower) -> Area {
   (width, above, below) = if who == lore.goats { (130.0, 55.0, 240.0) } else { (84.0, 42.0, 148.0) }
   ((x, y), scale) = (view.show(face.at), camera.zoom * face.scale)
   Area.around((x, y + (below - above) * scale / 2), (width * scale, (above + below) * scale))
+}
+
+// Returns an area that holds an applicant in any pose, with their form and their bubble.
+pub fn whole_figure_area(day: Day, view: Camera, who: Borrower) -> Area {
+  scale = camera.zoom * stage.face_of(day, who).scale
+  Area.around(view.show(annotations.on_figure(day, who, 108)), (220 * scale, 236 * scale))
 }
 
 // Returns the strip along the window's edge that a head is beyond, or none if it's in view.
@@ -113,9 +121,16 @@ fn cloth_in(view: Camera, draw: fn(edit Canvas)) -> List<Xy> {
   places
 }
 
+// How far the outside of the ring is from the middle of the head.
+pub fn Tag.outer_radius(self) -> F64 { @radius + string_width / 2 }
+
+pub fn Tag.ring_area(self) -> Area {
+  Area.around(@head, (2 * @outer_radius(), 2 * @outer_radius())).grown(2, 2)
+}
+
 pub fn Tag.string_area(self) -> Area {
   (from, to) = (@area.center(), @knot else @head)
-  size = ((from.0 - to.0).abs(), (from.1 - to.1).abs() + 10)
+  size = ((from.0 - to.0).abs(), (from.1 - to.1).abs() + string_width)
   Area.around(canvas.between(from, to, 0.5), size)
 }
 
@@ -125,7 +140,7 @@ pub fn Tag.draw_string(self, edit pen: Canvas, color: Color) {
   angle = (from.1 - @head.1).atan2(from.0 - @head.0)
   ring = pen.arc(@head, (@radius, @radius), angle, angle + tau)
   path: List<Xy> = if @who == lore.goats { [from, @knot else ring[0]] } else { [from] + ring }
-  pen.line(path, 10, ink.navy)
+  pen.line(path, string_width, ink.navy)
   pen.line(path, 6, color)
 }
 
