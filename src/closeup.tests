@@ -503,3 +503,34 @@ test "the stamp covers no teacher's head or ring, and moves only if it would hav
     day.advance()
   }
 }
+
+// Checks that the inside of an applicant's ring is just as it would be with no arrows or numbers.
+fn check_face(day: Day, who: Borrower) {
+  (view, labels) = (Camera.on(day, who), labels_for(day, who))
+  ((x, y), inside) = (labels.own.head, labels.own.radius - 6)
+  idle = List.filled_by(271, i => i).first_where(other => arrows_due(day, other).is_empty())
+    else panic("someone has no arrow")
+
+  var shown = Canvas.new(80, 80, 1), expected = Canvas.new(80, 80, 1)
+  around_head = Placement { at: (40 - x, 40 - y) }
+  shown.place(around_head, (edit pen) => draw(edit pen, day, who))
+  expected.place(around_head, (edit pen) => {
+    pen.place(view.placement(), (edit hall) => {
+      scenery.draw(edit hall)
+      stage.draw(edit hall, day, idle)
+    })
+
+    for tag in labels.teachers { tag.draw_string(edit pen, ink.white) }
+  })
+
+  for point in points_in((0, 0), (80, 80)) {
+    if (point.0 - 40).hypot(point.1 - 40) < inside {
+      expect shown.color_at(point) == expected.color_at(point)
+    }
+  }
+}
+
+test "a bold applicant's face shows while a whole crowd copies them" {
+  set_time_limit(120s)
+  check_face(Day.until(200_442, 417, 175), 175)
+}
