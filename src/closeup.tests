@@ -534,3 +534,54 @@ test "a bold applicant's face shows while a whole crowd copies them" {
   set_time_limit(120s)
   check_face(Day.until(200_442, 417, 175), 175)
 }
+
+// How many pixels of an arrow's head are drawn more than `reach` from `center`. A whole one has
+// about 600.
+fn arrowhead_beyond(view: Camera, arrow: annotations.Glance, center: Xy, reach: F64) -> Int {
+  (x, y) = view.show(arrow.to)
+  var pen = Canvas.new(80, 80, 1)
+  pen.place(Placement { at: (40 - x, 40 - y) }, (edit card) => {
+    card.place(
+      view.placement(),
+      (edit hall) => ink.arrow(edit hall, arrow.from, arrow.control, arrow.to, 4.2),
+    )
+  })
+
+  points_in((0, 0), (80, 80)).count(((across, down)) => {
+    pen.color_at((across, down)) == ink.red
+      and (across - 40).hypot(down - 40) < 38
+      and (across - 40 + x - center.0).hypot(down - 40 + y - center.1) > reach
+  })
+}
+
+// Checks that each of an applicant's arrows in the ordinary view has a head outside their ring,
+// near whoever copied.
+fn check_arrowheads(day: Day, who: Borrower) {
+  (view, arrows) = (Camera.on(day, who), annotations.glances(day, who))
+  Tag { head, radius, .. } = Tag(day, view, who, [])
+  usual =
+    annotations.glances(day, none).filter(arrow => arrow.teacher == who or arrow.learner == who)
+  expect arrows.size == usual.size
+  for i, arrow in arrows {
+    if arrowhead_beyond(view, usual[i], head, 0) == 0 { continue }
+    expect arrowhead_beyond(view, arrow, head, radius + 5) >= 150
+    (tip, face) = (view.show(arrow.to), view.show(stage.face_of(day, arrow.learner).at))
+    expect (tip.0 - face.0).hypot(tip.1 - face.1) < 3 * radius
+  }
+}
+
+test "no arrow or number shows inside an applicant's ring, and no arrow is lost in it" (
+  seed: u64,
+  bold: crowd.Number?,
+  tick: clock.Tick,
+) {
+  set_time_limit(120s)
+  day = Day.until(seed, 60 + tick * 4 / 5, bold)
+  parties = annotations.glances(day, none).flat_map(arrow => [arrow.teacher, arrow.learner])
+  busiest = Set.of(parties)
+    .keys()
+    .filter(who => who != 0)
+    .sorted_by(who => -parties.count(each => each == who))
+  for who in busiest { check_arrowheads(day, who) }
+  for who in busiest.first_items(4) { check_face(day, who) }
+}
