@@ -69,6 +69,9 @@
 - Labels overlap only if the whole window has no room for one, which no day is known to cause.
 - Each arrow has its own number, even if two join the same people. An arrow that's too short to fit
   is still left out, but its number and its teacher's tag stay.
+- Arrows of imitation and numbers' strings pass behind the followed applicant's ring. An arrow whose head
+  would be lost there runs straight to or from the ring's edge instead, and is lengthened if it has to be.
+  The goats' heading and stare, and a teacher's ring and string, may still show inside it.
 - The stamp is whole, and never covers the borrower, their tag or the caption. It lands on the side
   away from the manager, unless it would cover a tagged teacher's head or ring there. It then takes the
   nearest place that's clear of them all, and of their bodies, their tags and the arrows if it can. If no

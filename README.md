@@ -40,6 +40,7 @@ option. It changes nothing about the day.
 - Only their own arrows of imitation are drawn, each with its step's number. Whoever they've just
   copied has a white tag, at the window's edge if out of view and there's room. If the gentleman's head
   is out of view and his raincoat isn't, his tag is tied to the raincoat, in the nearest free place.
+- No arrow of imitation, number or number's string shows inside the followed applicant's ring.
 - A panel has a green check once they have its habit. The gauge and the stamp are theirs, by name. The
   stamp moves if it would cover a tagged teacher's head or ring.
 

@@ -10,10 +10,13 @@ import ./ink
 import ./lore
 import ./scenery { above, standing_at }
 import ./sight
+import ./stage
 
 // For how many ticks a convert is marked with an arrow, and with a stain on the floor.
 const arrow_ticks = 8
 const stain_ticks = 45
+
+const arrow_width = 4.2
 
 data Conversion { who: Int, habit: Habit, age: Int, teacher: Int }
 
@@ -72,9 +75,17 @@ pub fn glances(day: Day, followed: Borrower?) -> List<Glance> {
       and (followed is none or followed == glance.teacher or followed == glance.learner)
   }
 
+  ring = stage.ring_of(day, followed)
   recent_conversions(day, arrow_ticks)
     .filter(each => followed is none or followed == each.teacher or followed == each.who)
-    .map(conversion => glance_of(day, conversion))
+    .map(conversion => {
+      glance = glance_of(day, conversion)
+      if ring is some(circle) {
+        glance.kept_out_of(circle, day, followed == glance.learner)
+      } else {
+        glance
+      }
+    })
 }
 
 fn glance_of(day: Day, conversion: Conversion) -> Glance {
@@ -88,10 +99,44 @@ fn glance_of(day: Day, conversion: Conversion) -> Glance {
   Glance { teacher, learner: who, habit, from, control, to }
 }
 
-fn draw_glances(edit pen: Canvas, day: Day, followed: Borrower? = none) {
-  for glance in glances(day, followed) {
-    ink.arrow(edit pen, glance.from, glance.control, glance.to, 4.2)
+// Nothing of an arrow shows inside the followed applicant's ring. So one whose head would be lost
+// there runs straight between the ring and the other borrower instead, and is long enough to have a
+// head.
+fn Glance.kept_out_of(self, ring: canvas.Circle, day: Day, is_inward: Bool) -> Glance {
+  claim result.teacher == @teacher and result.learner == @learner and result.habit == @habit
+
+  // The ring's own line reaches a little to each side of its radius.
+  (center, inner, outer) = (ring.center, ring.radius - 1.7, ring.radius + 1.7)
+  middle = ink.middle_of_head(@from, @control, @to, arrow_width) else return self
+  if canvas.distance(center, middle) >= outer and canvas.distance(center, @to) >= inner {
+    return self
   }
+
+  (other, end) = if is_inward { (@teacher, @from) } else { (@learner, @to) }
+  shortest = outer + 4 * arrow_width
+  far = if canvas.distance(center, end) >= shortest {
+    end
+  } else {
+    toward(center, stage.face_of(day, other).at, shortest)
+  }
+
+  near = toward(center, far, outer)
+  (from, to) = if is_inward { (far, near) } else { (near, far) }
+  Glance { ..self, from, control: canvas.between(from, to, 0.5), to }
+}
+
+// Returns the point that's `length` from `from`, in the direction of `to`.
+fn toward(from: Xy, to: Xy, length: F64) -> Xy {
+  angle = (to.1 - from.1).atan2(to.0 - from.0)
+  (from.0 + length * angle.cos(), from.1 + length * angle.sin())
+}
+
+fn draw_glances(edit pen: Canvas, day: Day, followed: Borrower? = none) {
+  pen.sparing(stage.ring_of(day, followed), (edit air) => {
+    for glance in glances(day, followed) {
+      ink.arrow(edit air, glance.from, glance.control, glance.to, arrow_width)
+    }
+  })
 }
 
 fn draw_heading(edit pen: Canvas, day: Day) {

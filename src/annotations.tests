@@ -194,9 +194,20 @@ test "following someone leaves just the arrows that are to or from them" {
     own = all.filter(glance => glance.teacher == who or glance.learner == who)
     var drawn = Canvas.new(192, 108, 0.1), expected = Canvas.new(192, 108, 0.1)
     draw_in_air(edit drawn, day, who)
-    for glance in own {
-      ink.arrow(edit expected, glance.from, glance.control, glance.to, 4.2)
+    (shown, ring) = (glances(day, who), stage.ring_of(day, who))
+    expect shown.size == own.size
+    for i, glance in shown {
+      // Only an arrow that ends by the ring may take another way.
+      Glance { from, control, to, .. } = own[i]
+      is_by_ring = ring is some(circle) and canvas.distance(to, circle.center) < circle.radius + 13
+      expect own[i] == if is_by_ring { Glance { ..glance, from, control, to } } else { glance }
     }
+
+    expected.sparing(ring, (edit air) => {
+      for glance in shown {
+        ink.arrow(edit air, glance.from, glance.control, glance.to, 4.2)
+      }
+    })
 
     draw_heading(edit expected, day)
     draw_stare(edit expected, day)

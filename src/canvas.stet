@@ -3,6 +3,10 @@ import math { pi, tau }
 
 pub type Xy = (F64, F64)
 
+pub fn distance(from: Xy, to: Xy) -> F64 { (to.0 - from.0).hypot(to.1 - from.1) }
+
+pub data Circle { center: Xy, radius: F64 }
+
 pub data Color { rgb: u32, opacity: F64 = 1.0 }
 
 pub fn rgb(hex: u32) -> Color { Color { rgb: hex } }
@@ -88,6 +92,26 @@ pub fn Canvas.clipped(edit self, top_left: Xy, bottom_right: Xy, draw: fn(edit C
   @clip = bounds([@view.pixel(top_left), @view.pixel(bottom_right)]).within(outer)
   draw(edit self)
   @clip = outer
+}
+
+// Keeps a drawing out of a circle, if there is one. Every pixel that it touches stays as it was.
+pub fn Canvas.sparing(edit self, spared: Circle?, draw: fn(edit Canvas)) {
+  circle = spared else return draw(edit self)
+  ((x, y), radius) =
+    (@view.pixel(circle.center), circle.radius * @view.across.0.hypot(@view.across.1))
+  box = bounds([(x - radius, y - radius), (x + radius, y + radius)]).within(@clip)
+  var kept = List<(Int, u8)>()
+  for row in box.top..box.bottom {
+    for column in box.left..box.right {
+      nearest = (x.clamp(F64(column), F64(column + 1)), y.clamp(F64(row), F64(row + 1)))
+      if distance((x, y), nearest) >= radius { continue }
+      first = 3 * (row * @width + column)
+      for at in first..first + 3 { kept.push((at, @pixels[at])) }
+    }
+  }
+
+  draw(edit self)
+  for (at, channel) in kept { @pixels[at] = channel }
 }
 
 fn bounds(points: [Xy]) -> Clip {

@@ -55,3 +55,19 @@ test "a shape that's several bands tall has no seams" {
   expect canvas.inked().is_near(16 * 193 / 2, 0.5)
   for row in 4..170 { expect canvas.color_at((10.5, F64(row))) == black }
 }
+
+test "a drawing stays out of a circle that's spared, even one that runs off the canvas" (
+  x: i8,
+  y: i8,
+) {
+  center = (F64(x) / 4, F64(y) / 4)
+  var canvas = Canvas.new(40, 40, 2)
+  canvas.sparing(Circle { center, radius: 6 }, (edit pen) => pen.rectangle((0, 0), (20, 20), black))
+  for column in 0..40 {
+    for row in 0..40 {
+      point = (F64(column) / 2 + 0.25, F64(row) / 2 + 0.25)
+      if distance(point, center) < 6.2 { expect canvas.color_at(point) == rgb(0xffffff) }
+      if distance(point, center) > 6.4 { expect canvas.color_at(point) == black }
+    }
+  }
+}

@@ -30,7 +30,10 @@ pub fn draw(edit pen: Canvas, day: Day, who: Borrower) {
 
   // The strings go under everything that has to be read.
   labels = Labels(day, view, who)
-  for number in labels.numbers { number.draw_string(edit pen) }
+  pen.sparing(labels.own.ring(), (edit around) => {
+    for number in labels.numbers { number.draw_string(edit around) }
+  })
+
   for tag in labels.teachers { tag.draw_string(edit pen, ink.white) }
   labels.own.draw_string(edit pen, ink.orange)
   ceremony.named_stamp(edit pen, day, who, labels.stamp)

@@ -196,7 +196,14 @@ fn check_numbers(day: Day, who: Int) {
 
     // It's tied to a place between the two, and isn't far from there.
     (from, to) = (view.show(all[teacher].feet).0, view.show(all[learner].feet).0)
-    expect min(from, to) - 1 < anchor.0 < max(from, to) + 1
+    arrow = annotations.glances(day, who)[i]
+    if annotations.glances(day, none).has(arrow) {
+      expect min(from, to) - 1 < anchor.0 < max(from, to) + 1
+    } else {
+      // It's been turned aside by the ring, and is straight.
+      expect canvas.distance(anchor, view.show(canvas.between(arrow.from, arrow.to, 0.5))) < 1
+    }
+
     expect (x - anchor.0).hypot(y - anchor.1) < 200
   }
 }

@@ -51,11 +51,23 @@ pub fn star(center: Xy, radius: F64, points: Int) -> List<Xy> {
   })
 }
 
+// Returns an arrow's path, and the point of it where its head begins. It's none if that doesn't
+// fit.
+fn arrow_path(from: Xy, control: Xy, to: Xy, width: F64) -> (List<Xy>, Int)? {
+  path = canvas.curve(from, control, to, 24)
+  neck = try path.find_last_where(point => canvas.distance(point, to) >= 2.6 * width)
+  (path, neck)
+}
+
+// Returns the middle of an arrow's head, or none if it's too short to have one.
+pub fn middle_of_head(from: Xy, control: Xy, to: Xy, width: F64) -> Xy? {
+  (path, neck) = try arrow_path(from, control, to, width)
+  canvas.between(path[neck], to, 1.0 / 3)
+}
+
 // Draws an arrow that's pulled toward `control`. One too short to have a head is left out.
 pub fn arrow(edit pen: Canvas, from: Xy, control: Xy, to: Xy, width: F64, color: Color = red) {
-  head = 2.6 * width
-  path = canvas.curve(from, control, to, 24)
-  neck = path.find_last_where(((x, y)) => (to.0 - x).hypot(to.1 - y) >= head) else return
+  (path, neck) = arrow_path(from, control, to, width) else return
   base = path[neck]
   length = (to.0 - base.0).hypot(to.1 - base.1)
 

@@ -17,6 +17,8 @@ import ./scenery { standing_at }
 // The goats are drawn a little larger than life, so that they can be found.
 const goats_scale = 1.25
 
+pub const ring_radius = 33.0
+
 type Thing = furniture(Furniture) | column(Point) | plant(Int) | party(Party) | goats | house
 
 // Returns each thing with its distance from the back wall.
@@ -151,6 +153,14 @@ pub fn draw_goats(edit pen: Canvas, day: Day) {
       foot.place(mouth, (edit air) => figures.bubble(edit air, "Maa"))
     }
   })
+}
+
+// Returns the ring around a followed applicant's head, in the ordinary view. The goats have none.
+pub fn ring_of(day: Day, followed: Borrower?) -> canvas.Circle? {
+  who = try followed
+  if who == lore.goats { return none }
+  face = face_of(day, who)
+  canvas.Circle { center: face.at, radius: ring_radius * face.scale }
 }
 
 // Returns where a borrower's face is drawn, how large, and whether it's turned to the left.

@@ -61,7 +61,7 @@ pub fn Tag.new(day: Day, view: Camera, who: Borrower, taken: [Area]) -> Tag {
   size = size_for(who)
 
   // The tag is beyond the reach of a flapping sleeve.
-  (radius, reach) = if who == lore.goats { (56.0, 125.0) } else { (33.0, 70.0) }
+  (radius, reach) = if who == lore.goats { (56.0, 125.0) } else { (stage.ring_radius, 70.0) }
   back = if face.is_mirrored { 1.0 } else { -1.0 }
   room = edge_toward(head, size) else layout.window
   [behind, ahead] = arrays.map([back, -back], side => {
@@ -121,6 +121,11 @@ fn cloth_in(view: Camera, draw: fn(edit Canvas)) -> List<Xy> {
   places
 }
 
+// Nobody needs a ring to pick out the goats.
+pub fn Tag.ring(self) -> canvas.Circle? {
+  if @who == lore.goats { none } else { canvas.Circle { center: @head, radius: @radius } }
+}
+
 // How far the outside of the ring is from the middle of the head.
 pub fn Tag.outer_radius(self) -> F64 { @radius + string_width / 2 }
 
@@ -134,7 +139,7 @@ pub fn Tag.string_area(self) -> Area {
   Area.around(canvas.between(from, to, 0.5), size)
 }
 
-// Draws the string, and the ring that it's tied to. Nobody needs a ring to pick out the goats.
+// Draws the string, and the ring that it's tied to if there is one.
 pub fn Tag.draw_string(self, edit pen: Canvas, color: Color) {
   from = @area.center()
   angle = (from.1 - @head.1).atan2(from.0 - @head.0)
