@@ -1,10 +1,7 @@
 # Notes
 
 ## Open questions
-- **May a bold applicant outshine the goats?** Ten times an applicant's confidence can be 2,970, and
-  the goats' was 1,000. `--bold` doesn't mention rule 3, so it stands: the goats' is now 10,000, which
-  changes no ordinary day. The bold applicant gets the full ten times, but anyone who can see the goats
-  still copies the goats.
+None.
 
 ## Rules that must always hold
 1. Every habit starts with something that a goat really did.
