@@ -49,6 +49,11 @@ data Labels { own: Tag, stamp: Xy, teachers: List<Tag>, numbers: List<Number> }
 fn Labels.new(day: Day, view: Camera, who: Borrower) -> Labels {
   claim result.own.who == who
   claim every tag in result.teachers { has_just_taught(day, tag.who, who) }
+  claim every arrow in annotations.glances(day, who) {
+    if arrow.learner == who {
+      any tag in result.teachers { tag.who == arrow.teacher }
+    }
+  }
 
   arrows = annotations.glances(day, who)
   teachers = teachers_of(who, arrows)
@@ -91,6 +96,10 @@ fn Labels.new(day: Day, view: Camera, who: Borrower) -> Labels {
 fn teachers_of(who: Borrower, arrows: [annotations.Glance]) -> List<Int> {
   claim every teacher in result {
     any arrow in arrows { arrow.learner == who and arrow.teacher == teacher }
+  }
+
+  claim every arrow in arrows {
+    if arrow.learner == who { result.has(arrow.teacher) }
   }
 
   var teachers = List<Int>()
