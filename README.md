@@ -112,6 +112,9 @@ Panics aren't ruled out, but none is known.
 - Their stamp never has the wrong verdict, and no panel is checked for a habit that they lack.
 - Each arrow of imitation stands for a time in the last eight ticks that they copied someone, or were
   copied. Only someone whom they've copied in that time is named as their teacher on a tag.
+- Each arrow to them has a tag for its teacher.
+- The search for a tag's or a number's place never misses a free one: the label is clear of all that it
+  was told to avoid, unless no place in the window is. That it's told of everything is only tested.
 
 The proofs about the card and a followed borrower cover only the choice of what to show. It's only
 tested that everything due is drawn, that arrows and tags lead to the right heads, and that the file's
@@ -136,6 +139,9 @@ printed words match its facts.
   Tests read the pixels of the caption, the stamp, the tags, the numbers, the checks and the gauge,
   and check that no label overlaps another. Labels are also placed among generated clutter, up to a
   window that's full, and each gets a place in it.
+- That the gentleman's string can be followed to his raincoat, that the stamp moves just when it would
+  cover a teacher's head or ring, and that arrows and numbers leave the borrower's face clear without
+  losing an arrowhead. The pixels are read on generated days, bold or not.
 - That following someone leaves the minutes as they were, and that two ordinary films have just the
   bytes that they had before there was a `--follow` or a `--bold`.
 - That a new film is never mixed with an old one, even if the disk fails, and leaves other files alone.
