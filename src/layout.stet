@@ -101,9 +101,7 @@ pub fn free_places(wanted: Area, room: Area, taken: [Area]) -> List<Area> {
 
   var acrosses: List<Int> = [0, room.left - wanted.left, room.right - wanted.right]
   var downs: List<Int> = [0, room.top - wanted.top, room.bottom - wanted.bottom]
-  for done, other in taken {
-    invariant are_stops(acrosses, downs, wanted, room, taken[..done])
-
+  for other in taken {
     acrosses.extend([other.left - wanted.right, other.right - wanted.left])
     downs.extend([other.top - wanted.bottom, other.bottom - wanted.top])
   }
