@@ -1,5 +1,4 @@
 // The tags that say who is who in a close-up. Each is on a string that leads to its owner.
-import arrays
 import math { tau }
 import ./annotations
 import ./borrower { Borrower }
@@ -64,13 +63,13 @@ pub fn Tag.new(day: Day, view: Camera, who: Borrower, taken: [Area]) -> Tag {
   (radius, reach) = if who == lore.goats { (56.0, 125.0) } else { (stage.ring_radius, 70.0) }
   back = if face.is_mirrored { 1.0 } else { -1.0 }
   room = edge_toward(head, size) else layout.window
-  [behind, ahead] = arrays.map([back, -back], side => {
+  choices = [back, -back][..].map(side => {
     wanted = Area.around((head.0 + side * (reach * scale + size.0 / 2), head.1), size)
     spot = layout.place(wanted, room, taken)
     (spot, spot.squared_distance(wanted))
   })
 
-  area = if behind.1 <= ahead.1 { behind.0 } else { ahead.0 }
+  (area, _) = if choices[0].1 <= choices[1].1 { choices[0] } else { choices[1] }
   Tag { who, area, head, radius: radius * scale }
 }
 
