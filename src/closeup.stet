@@ -74,7 +74,12 @@ fn Labels.new(day: Day, view: Camera, who: Borrower) -> Labels {
   // A tag on the raincoat is placed first and drawn last, so that no other covers its string.
   tied = if teachers.has(lore.goats) { Tag.on_raincoat(day, view, who, taken) } else { none }
   if tied is some(tag) { taken.extend([tag.area, tag.string_area().grown(5, 0)]) }
-  for teacher in teachers {
+  for done, teacher in teachers {
+    // Without this, the proof that every teacher is tagged takes a long search.
+    invariant every past in teachers[..done] {
+      past == tied?.who or any tag in labels.teachers { tag.who == past }
+    }
+
     if teacher == tied?.who { continue }
     tag = Tag(day, view, teacher, taken)
     taken.push(tag.area)
