@@ -185,18 +185,20 @@ test "the file follows the usual minutes, after a blank line" with scenarios {
   })
 }
 
-test "nobody else can be followed, and asking to saves and removes nothing" with scenarios {
+test "a bad --follow or --bold is refused by name, and saves and removes nothing" with scenarios {
+  (option, usage, bad_names) =
+    each(("follow", "--follow WHO", ["Goats", "goat"]), ("bold", "--bold N", ["goats", "7,8"]))
   with_tool(() => {
     write_file("frames/frame-0007.ppm", "old")
-    for word in ["0", "271", "-1", "+7", "1.5", "Goats", "goat", "", "99999999999999999999"] {
-      for options in ["--no-frames", "--width 16", "--width 16 --tick 0 --out new"] {
-        outcome = run_command("{options} --follow {word}")
-        expect outcome.exit_code == 2 and outcome.stdout == "" and outcome.stderr.contains("follow")
+    for word in bad_names[..] + ["0", "271", "-1", "+7", "1.5", "", "99999999999999999999"] {
+      for others in ["--no-frames", "--width 16", "--width 16 --tick 0 --out new"] {
+        outcome = run_command("{others} --{option} {word}")
+        expect outcome.exit_code == 2 and outcome.stdout == "" and outcome.stderr.contains(option)
       }
     }
 
     expect io.list_names("frames") == ["frame-0007.ppm"] and not io.exists("new")
-    expect run_command("--help").stdout.contains("--follow WHO")
+    expect run_command("--help").stdout.contains(usage)
   })
 }
 
@@ -217,21 +219,6 @@ test "a followed film and a followed still have the usual names, and show that b
     expect still.stdout == "{minutes.report(five)}\n{dossier.report(five, 56)}"
     expect io.list_names("still") == ["tick-0960.ppm"]
     expect read_file_bytes("still/tick-0960.ppm") == card.frame(card.blank(640), five, 56).ppm()
-  })
-}
-
-test "only an applicant can be bold, and a bad one saves and removes nothing" with scenarios {
-  with_tool(() => {
-    write_file("frames/frame-0007.ppm", "old")
-    for word in ["goats", "0", "271", "-1", "+7", "1.5", "7,8", "", "99999999999999999999"] {
-      for options in ["--no-frames", "--width 16", "--width 16 --tick 0 --out new"] {
-        outcome = run_command("{options} --bold {word}")
-        expect outcome.exit_code == 2 and outcome.stdout == "" and outcome.stderr.contains("bold")
-      }
-    }
-
-    expect io.list_names("frames") == ["frame-0007.ppm"] and not io.exists("new")
-    expect run_command("--help").stdout.contains("--bold N")
   })
 }
 
