@@ -22,6 +22,29 @@ test "a film has the opening and the end, however far apart its frames are" {
   expect ticks_to_draw(1).size == 1121
 }
 
+test "unless it's told otherwise, the tool saves 113 frames of day 3 in frames/" with scenarios {
+  set_time_limit(120s)
+  with_tool(() => {
+    expect_printout("day-3.txt", "--width 16")
+    expect io.list_names("frames") == frame_names(113)
+    for name in frame_names(113) {
+      frame = io.read("frames/{name}")
+      expect frame.starts_with("P6\n16 9\n255\n") and frame.size == 12 + 16 * 9 * 3
+    }
+  })
+}
+
+test "--tick saves just one still, even with --every, and with the largest seed" with scenarios {
+  set_time_limit(120s)
+  with_tool(() => {
+    expect_printout(
+      "largest-seed.txt",
+      "--seed {u64.max_value()} --follow 1 --tick 959 --every 7 --width 333",
+    )
+    expect io.list_names("frames") == ["tick-0959.ppm"]
+  })
+}
+
 test "a film's frame is the same as the still of its tick" with scenarios {
   with_tool(() => {
     expect run_command("--width 160 --every 500").exit_code == 0
@@ -55,15 +78,22 @@ test "the minutes can be had without any frames" with scenarios {
   })
 }
 
-test "bad options and a folder that can't be made are reported" with scenarios {
+test "a bad option is refused by name, and no minutes are printed" with scenarios {
+  (option, value) =
+    each(("every", "0"), ("width", "15"), ("width", "7681"), ("tick", "1121"), ("seed", "goat"))
   with_tool(() => {
-    for options in ["--every 0", "--width 15", "--width 7681", "--tick 1121", "--seed goat"] {
-      expect run_command(options).exit_code == 2
-    }
+    outcome = run_command("--{option} {value}")
+    expect outcome.exit_code == 2 and outcome.stdout == "" and outcome.stderr.contains(option)
+  })
+}
 
-    write_file("taken", "a file")
+test "a file where the folder should be is reported by name, and left as it was" with scenarios {
+  with_tool(() => {
+    write_file("taken", "not a folder\n")
     outcome = run_command("--width 16 --out taken")
-    expect outcome.exit_code == 1 and outcome.stderr.starts_with("borrowers: ")
+    expect outcome.exit_code == 1 and outcome.stdout == ""
+    expect outcome.stderr.starts_with("borrowers: ") and outcome.stderr.contains("taken")
+    expect io.read_text("taken") == "not a folder\n"
   })
 }
 
@@ -222,22 +252,31 @@ test "a followed film and a followed still have the usual names, and show that b
   })
 }
 
-test "a bold day's minutes and file are just as recorded" with scenarios {
+test "the minutes and the file are just as recorded, and --no-frames saves nothing" with scenarios {
   set_time_limit(120s)
   (printout, options) = each(
+    // The file names its applicant without leading zeros.
+    ("follow-007.txt", "--seed 68 --follow 007"),
+    // A single applicant is closer to average than the goats, and the ceremony is under way.
+    ("goats-refused.txt", "--seed 16217 --follow goats --tick 1010"),
     // The heading names the bold applicant without leading zeros.
     ("bold-007.txt", "--bold 007 --tick 0"),
     // A bold applicant is copied more, and is judged like anyone else.
     ("bold-73-refused.txt", "--bold 73 --seed 11 --follow 73"),
     // The goats can be followed on a bold day.
     ("bold-270-goats.txt", "--bold 270 --follow goats --tick 260"),
+    // A bold applicant can cost the goats the approval that they get on the ordinary day.
+    ("bold-264-goats.txt", "--bold 264 --follow goats"),
     // A bold applicant's neighbour has them down as a teacher.
     ("bold-46-neighbour.txt", "--bold 46 --follow 45 --tick 780"),
     // Nobody, however bold, outshines the goats. On this day, their approval turns on that.
     ("bold-104-approved.txt", "--seed 26 --bold 104"),
   )
 
-  with_tool(() => expect_printout(printout, "{options} --no-frames"))
+  with_tool(() => {
+    expect_printout(printout, "{options} --no-frames")
+    expect not io.exists("frames")
+  })
 }
 
 test "a bold film has the usual names, and its frames are of the bold day" with scenarios {
