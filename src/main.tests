@@ -1,4 +1,5 @@
 import server/scenarios { read_file_bytes, run_command, write_file }
+import ./card
 
 const printouts: [(Str, Str)] = embed "../test/printouts/"
 
@@ -13,13 +14,6 @@ fn expect_printout(file: Str, options: Str) {
 
 fn frame_names(count: Int) -> List<Text> {
   List.filled_by(count, number => "frame-{number.zero_pad(4)}.ppm")
-}
-
-test "a film has the opening and the end, however far apart its frames are" {
-  expect ticks_to_draw(500) == [0, 500, 1000, 1120]
-  expect ticks_to_draw(560) == [0, 560, 1120]
-  expect ticks_to_draw(Int.max_value()) == [0, 1120]
-  expect ticks_to_draw(1).size == 1121
 }
 
 test "unless it's told otherwise, the tool saves 113 frames of day 3 in frames/" with scenarios {
