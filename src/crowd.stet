@@ -11,6 +11,17 @@ pub const size = queue_length * 2 * hall.row_count
 // Applicants are numbered from 1, since the goats are borrower 0.
 pub type Number = Int where 1 <= it <= size
 
+pub Number is Shown {
+  fn text(self) -> Text { "{Int(self)}" }
+}
+
+// The command line names an applicant by digits alone, with no sign.
+pub Number is FromText {
+  misfit = "must be an applicant's number from 1 to 270"
+
+  fn read(text: Str) -> Number? { Number.of(try text.parse_digits(10)) }
+}
+
 const pace = 15
 const head_offset = 255  // How far the head of each queue is from the middle of the aisle.
 const queue_span = 1720

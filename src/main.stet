@@ -6,43 +6,9 @@ import ./crowd
 import ./day { Day }
 import ./dossier
 import ./film
-import ./lore
 import ./minutes
 
 type Width = Int where 16 <= it <= 7680
-
-// An applicant, as the command line names them.
-data Applicant { number: crowd.Number }
-
-Applicant is Shown {
-  fn text(self) -> Text { "{@number}" }
-}
-
-Applicant is FromText {
-  misfit = "must be an applicant's number from 1 to 270"
-
-  fn read(text: Str) -> Applicant? {
-    Applicant { number: try crowd.Number.of(try text.parse_digits(10)) }
-  }
-}
-
-// A borrower, as the command line names them.
-data Who { number: Borrower }
-
-Who is Shown {
-  fn text(self) -> Text {
-    if @number == lore.goats { "goats" } else { "{@number}" }
-  }
-}
-
-Who is FromText {
-  misfit = "must be goats, or an applicant's number from 1 to 270"
-
-  fn read(text: Str) -> Who? {
-    if text == "goats" { return Who { number: lore.goats } }
-    Who { number: try Applicant.read(text)?.number }
-  }
-}
 
 // Three goats in a raincoat apply for a mortgage. Saves their day as PPM frames, and prints its
 // minutes. A day runs from tick 0 to tick 1120.
@@ -52,8 +18,8 @@ data Options {
   stride: film.Stride = 10,  // ticks from one frame to the next
   tick: Tick?,  // stop at this tick, and save only its frame
   width: Width = 1600,  // the width of a frame in pixels
-  follow: Who?,  // follow goats, or applicant 1 to 270, in close-up, and print their file
-  bold: Applicant?,  // make applicant 1 to 270 look ten times as confident, all day
+  follow: Borrower?,  // follow goats, or applicant 1 to 270, in close-up, and print their file
+  bold: crowd.Number?,  // make applicant 1 to 270 look ten times as confident, all day
   no_frames: Bool,  // only print the minutes
 }
 
@@ -61,21 +27,19 @@ Options is cli.Cli {
   out as "--out FOLDER", stride as "--every N", follow as "--follow WHO", bold as "--bold N"
 }
 
-fn Options.followed(self) -> Borrower? { @follow?.number }
-
 // The still, the film and the minutes all come from here, so they're all of the same day.
 fn Options.day_until(self, tick: Tick) -> Day {
-  claim result.seed == @seed and result.bold == @bold?.number and result.tick == tick
+  claim result.seed == @seed and result.bold == @bold and result.tick == tick
 
-  Day.until(@seed, tick, @bold?.number)
+  Day.until(@seed, tick, @bold)
 }
 
 fn save_pictures(options: Options) {
   folder: Path = options.out?.path() else "frames"
   if options.tick is some(tick) {
-    film.save_still(folder, options.day_until(tick), options.width, options.followed())
+    film.save_still(folder, options.day_until(tick), options.width, options.follow)
   } else {
-    film.save(folder, options.day_until(0), options.stride, options.width, options.followed())
+    film.save(folder, options.day_until(0), options.stride, options.width, options.follow)
   }
 }
 
@@ -87,7 +51,7 @@ fn main() -> u8 {
 
   day = options.day_until(options.tick else clock.last)
   Console.print(minutes.report(day).trim_end())
-  if options.followed() is some(who) { Console.print("\n{dossier.report(day, who).trim_end()}") }
+  if options.follow is some(who) { Console.print("\n{dossier.report(day, who).trim_end()}") }
 
   0
 }
