@@ -45,7 +45,7 @@ pub fn draw_on_floor(edit pen: Canvas, day: Day) {
 }
 
 pub fn draw_in_air(edit pen: Canvas, day: Day, followed: Borrower?) {
-  draw_glances(edit pen, day, followed)
+  draw_arrows(edit pen, day, followed)
   draw_heading(edit pen, day)
   draw_stare(edit pen, day)
 }
@@ -64,31 +64,31 @@ pub fn on_figure(day: Day, who: Int, height: F64) -> Xy {
 }
 
 // An arrow of imitation, which is pulled toward `control`.
-pub data Glance { teacher: Int, learner: Int, habit: Habit, from: Xy, control: Xy, to: Xy }
+pub data Arrow { teacher: Int, learner: Int, habit: Habit, from: Xy, control: Xy, to: Xy }
 
 // Returns the arrows of this moment. If someone is followed, it's just those to or from them.
-pub fn glances(day: Day, followed: Borrower?) -> List<Glance> {
-  claim every glance in result {
-    day.lore.origin(glance.learner, glance.habit) is some(origin)
-      and origin.sighting?.teacher == glance.teacher
+pub fn arrows(day: Day, followed: Borrower?) -> List<Arrow> {
+  claim every arrow in result {
+    day.lore.origin(arrow.learner, arrow.habit) is some(origin)
+      and origin.sighting?.teacher == arrow.teacher
       and day.tick - origin.tick < 8
-      and (followed is none or followed == glance.teacher or followed == glance.learner)
+      and (followed is none or followed == arrow.teacher or followed == arrow.learner)
   }
 
   ring = stage.ring_of(day, followed)
   recent_conversions(day, arrow_ticks)
     .filter(each => followed is none or followed == each.teacher or followed == each.who)
     .map(conversion => {
-      glance = glance_of(day, conversion)
+      arrow = arrow_of(day, conversion)
       if ring is some(circle) {
-        glance.kept_out_of(circle, day, followed == glance.learner)
+        arrow.kept_out_of(circle, day, followed == arrow.learner)
       } else {
-        glance
+        arrow
       }
     })
 }
 
-fn glance_of(day: Day, conversion: Conversion) -> Glance {
+fn arrow_of(day: Day, conversion: Conversion) -> Arrow {
   Conversion { who, habit, teacher, .. } = conversion
   (source, to) = (on_figure(day, teacher, 175), on_figure(day, who, 180))
 
@@ -96,13 +96,13 @@ fn glance_of(day: Day, conversion: Conversion) -> Glance {
   from = canvas.between(source, to, if teacher == lore.goats { 0.35 } else { 0.0 })
   middle = canvas.between(from, to, 0.5)
   control = (middle.0, middle.1 - 12 - (to.0 - from.0).abs() / 4)
-  Glance { teacher, learner: who, habit, from, control, to }
+  Arrow { teacher, learner: who, habit, from, control, to }
 }
 
 // Nothing of an arrow shows inside the followed applicant's ring. So one whose head would be lost
 // there runs straight between the ring and the other borrower instead, and is long enough to have a
 // head.
-fn Glance.kept_out_of(self, ring: canvas.Circle, day: Day, is_inward: Bool) -> Glance {
+fn Arrow.kept_out_of(self, ring: canvas.Circle, day: Day, is_inward: Bool) -> Arrow {
   claim result.teacher == @teacher and result.learner == @learner and result.habit == @habit
 
   // The ring's own line reaches a little to each side of its radius.
@@ -122,7 +122,7 @@ fn Glance.kept_out_of(self, ring: canvas.Circle, day: Day, is_inward: Bool) -> G
 
   near = toward(center, far, outer)
   (from, to) = if is_inward { (far, near) } else { (near, far) }
-  Glance { ..self, from, control: canvas.between(from, to, 0.5), to }
+  Arrow { ..self, from, control: canvas.between(from, to, 0.5), to }
 }
 
 // Returns the point that's `length` from `from`, in the direction of `to`.
@@ -131,10 +131,10 @@ fn toward(from: Xy, to: Xy, length: F64) -> Xy {
   (from.0 + length * angle.cos(), from.1 + length * angle.sin())
 }
 
-fn draw_glances(edit pen: Canvas, day: Day, followed: Borrower? = none) {
+fn draw_arrows(edit pen: Canvas, day: Day, followed: Borrower? = none) {
   pen.sparing(stage.ring_of(day, followed), (edit air) => {
-    for glance in glances(day, followed) {
-      ink.arrow(edit air, glance.from, glance.control, glance.to, arrow_width)
+    for arrow in arrows(day, followed) {
+      ink.arrow(edit air, arrow.from, arrow.control, arrow.to, arrow_width)
     }
   })
 }

@@ -23,7 +23,7 @@ fn red_over(frame: Canvas, day: Day, who: Int) -> Int {
 }
 
 // Returns who has copied whom this very tick, where the arrow is long and has no other near it.
-fn lone_glances(day: Day) -> List<(Int, Int)> {
+fn lone_arrows(day: Day) -> List<(Int, Int)> {
   recent = day.lore.origins.filter((_, origin) => day.tick - origin.tick < 8)
   recent.filter_map(((who, _), origin) => {
     teacher = try origin.sighting?.teacher
@@ -38,35 +38,35 @@ fn lone_glances(day: Day) -> List<(Int, Int)> {
 
 test "an arrow runs from the one who was seen to the one who copied them" {
   set_time_limit(120s)
-  var day = Day.new(3), arrows = 0
+  var day = Day.new(3), checked = 0
   while day.tick < 959 {
     day.advance()
-    for (teacher, learner) in lone_glances(day) {
+    for (teacher, learner) in lone_arrows(day) {
       // The goats have red marks of their own.
       if day.looks[learner].at.distance(day.goats.at) < 1200 { continue }
       frame = frame_of(day)
       (head, tail) = (red_over(frame, day, learner), red_over(frame, day, teacher))
       expect head >= 35 and 0 < 2 * tail < head
-      arrows += 1
+      checked += 1
     }
   }
 
-  expect arrows >= 5
+  expect checked >= 5
 }
 
 test "an arrow from the goats ends at their imitator too" {
-  var day = Day.new(3), arrows = 0
+  var day = Day.new(3), checked = 0
   while day.tick < 100 {
     day.advance()
     for (who, _), origin in day.lore.origins {
       if origin.tick != day.tick or origin.sighting?.teacher != lore.goats { continue }
       if day.looks[who].at.distance(day.goats.at) < 250 { continue }
       expect red_over(frame_of(day), day, who) >= 35
-      arrows += 1
+      checked += 1
     }
   }
 
-  expect arrows >= 5
+  expect checked >= 5
 }
 
 fn floor_marks(day: Day) -> Canvas {
@@ -112,7 +112,7 @@ fn is_marked(pen: Canvas, at: canvas.Xy) -> Bool {
 // Returns the applicants who should be at one end of an arrow, and aren't.
 fn missed_by_arrows(day: Day) -> List<Int> {
   var pen = Canvas.new(1920, 1080, 1), missed = List<Int>()
-  draw_glances(edit pen, day)
+  draw_arrows(edit pen, day)
   heads = on_each_figure(day, 178)
   for (who, _), origin in day.lore.origins {
     teacher = origin.sighting?.teacher else continue
@@ -189,23 +189,23 @@ test "every stare is drawn, and only ever to someone whom the goats can see" {
 test "following someone leaves just the arrows that are to or from them" {
   set_time_limit(120s)
   day = Day.until(3, each(480, 740))
-  all = glances(day, none)
+  all = arrows(day, none)
   for who in 0..=270 {
-    own = all.filter(glance => glance.teacher == who or glance.learner == who)
+    own = all.filter(arrow => arrow.teacher == who or arrow.learner == who)
     var drawn = Canvas.new(192, 108, 0.1), expected = Canvas.new(192, 108, 0.1)
     draw_in_air(edit drawn, day, who)
-    (shown, ring) = (glances(day, who), stage.ring_of(day, who))
+    (shown, ring) = (arrows(day, who), stage.ring_of(day, who))
     expect shown.size == own.size
-    for i, glance in shown {
+    for i, arrow in shown {
       // Only an arrow that ends by the ring may take another way.
-      Glance { from, control, to, .. } = own[i]
+      Arrow { from, control, to, .. } = own[i]
       is_by_ring = ring is some(circle) and canvas.distance(to, circle.center) < circle.radius + 13
-      expect own[i] == if is_by_ring { Glance { ..glance, from, control, to } } else { glance }
+      expect own[i] == if is_by_ring { Arrow { ..arrow, from, control, to } } else { arrow }
     }
 
     expected.sparing(ring, (edit air) => {
-      for glance in shown {
-        ink.arrow(edit air, glance.from, glance.control, glance.to, 4.2)
+      for arrow in shown {
+        ink.arrow(edit air, arrow.from, arrow.control, arrow.to, 4.2)
       }
     })
 

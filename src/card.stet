@@ -44,7 +44,7 @@ fn mount(edit pen: Canvas) {
 
 pub fn frame(take pen: Canvas, day: Day, followed: Borrower? = none) -> Canvas {
   // The arrows, the check marks and the stamp are all about the one who is followed.
-  claim before annotations.glances(_, shown) { shown == followed }
+  claim before annotations.arrows(_, shown) { shown == followed }
   claim before panels.draw(_, _, shown) { shown == followed }
   claim before ceremony.named_stamp(_, _, shown, _) { followed == shown }
   claim before ceremony.stamp(_, _) { followed is none }

@@ -49,13 +49,13 @@ data Labels { own: Tag, stamp: Xy, teachers: List<Tag>, numbers: List<Number> }
 fn Labels.new(day: Day, view: Camera, who: Borrower) -> Labels {
   claim result.own.who == who
   claim every tag in result.teachers { has_just_taught(day, tag.who, who) }
-  claim every arrow in annotations.glances(day, who) {
+  claim every arrow in annotations.arrows(day, who) {
     if arrow.learner == who {
       any tag in result.teachers { tag.who == arrow.teacher }
     }
   }
 
-  arrows = annotations.glances(day, who)
+  arrows = annotations.arrows(day, who)
   teachers = teachers_of(who, arrows)
   var taken = arrows.map(arrow => numbers.arrowhead(view, arrow))
   for owner in [who] + teachers { taken.push(tags.figure_area(day, view, owner)) }
@@ -98,7 +98,7 @@ fn Labels.new(day: Day, view: Camera, who: Borrower) -> Labels {
 }
 
 // A teacher is listed once, however many steps they've just taught.
-fn teachers_of(who: Borrower, arrows: [annotations.Glance]) -> List<Int> {
+fn teachers_of(who: Borrower, arrows: [annotations.Arrow]) -> List<Int> {
   claim every teacher in result {
     any arrow in arrows { arrow.learner == who and arrow.teacher == teacher }
   }
@@ -135,7 +135,7 @@ fn usual_stamp(view: Camera) -> Xy {
 }
 
 // The stamp leaves its usual place only if it would cover a teacher's head or ring there.
-fn stamp_center(day: Day, view: Camera, own: Tag, arrows: [annotations.Glance]) -> Xy {
+fn stamp_center(day: Day, view: Camera, own: Tag, arrows: [annotations.Arrow]) -> Xy {
   usual = usual_stamp(view)
   if day.approvals is none { return usual }
 

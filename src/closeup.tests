@@ -196,8 +196,8 @@ fn check_numbers(day: Day, who: Int) {
 
     // It's tied to a place between the two, and isn't far from there.
     (from, to) = (view.show(all[teacher].feet).0, view.show(all[learner].feet).0)
-    arrow = annotations.glances(day, who)[i]
-    if annotations.glances(day, none).has(arrow) {
+    arrow = annotations.arrows(day, who)[i]
+    if annotations.arrows(day, none).has(arrow) {
       expect min(from, to) - 1 < anchor.0 < max(from, to) + 1
     } else {
       // It's been turned aside by the ring, and is straight.
@@ -269,7 +269,7 @@ fn check_labels(day: Day, who: Int) -> Int {
         .flat_map(each => [each.area, each.string_area().grown(5, 0)])
       + [labels.own.string_area()]
       + ([who] + due).map(owner => tags.figure_area(day, view, owner))
-      + annotations.glances(day, who).map(arrow => numbers.arrowhead(view, arrow))
+      + annotations.arrows(day, who).map(arrow => numbers.arrowhead(view, arrow))
     expect edge.holds(tag.area) or layout.nearest_free(tag.area, edge, taken) is none
   }
 
@@ -356,7 +356,7 @@ test "however full the window is, every label gets a place, and a free one if th
   day = Day.until(3, 60)
   (view, taken) = (Camera.on(day, followed), clutter[..].map(each => each.area()))
   for who in 0..=270 by 9 { check_place(Tag(day, view, who, taken).area, taken) }
-  arrows = annotations.glances(day, none)
+  arrows = annotations.arrows(day, none)
   expect not arrows.is_empty()
   for arrow in arrows {
     for others in [taken, [layout.window]] { check_place(Number(view, arrow, others).area, others) }
@@ -544,7 +544,7 @@ test "a bold applicant's face shows while a whole crowd copies them" {
 
 // How many pixels of an arrow's head are drawn more than `reach` from `center`. A whole one has
 // about 600.
-fn arrowhead_beyond(view: Camera, arrow: annotations.Glance, center: Xy, reach: F64) -> Int {
+fn arrowhead_beyond(view: Camera, arrow: annotations.Arrow, center: Xy, reach: F64) -> Int {
   (x, y) = view.show(arrow.to)
   var pen = Canvas.new(80, 80, 1)
   pen.place(Placement { at: (40 - x, 40 - y) }, (edit card) => {
@@ -564,10 +564,10 @@ fn arrowhead_beyond(view: Camera, arrow: annotations.Glance, center: Xy, reach: 
 // Checks that each of an applicant's arrows in the ordinary view has a head outside their ring,
 // near whoever copied.
 fn check_arrowheads(day: Day, who: Borrower) {
-  (view, arrows) = (Camera.on(day, who), annotations.glances(day, who))
+  (view, arrows) = (Camera.on(day, who), annotations.arrows(day, who))
   Tag { head, radius, .. } = Tag(day, view, who, [])
   usual =
-    annotations.glances(day, none).filter(arrow => arrow.teacher == who or arrow.learner == who)
+    annotations.arrows(day, none).filter(arrow => arrow.teacher == who or arrow.learner == who)
   expect arrows.size == usual.size
   for i, arrow in arrows {
     if arrowhead_beyond(view, usual[i], head, 0) == 0 { continue }
@@ -584,7 +584,7 @@ test "no arrow or number shows inside an applicant's ring, and no arrow is lost 
 ) {
   set_time_limit(120s)
   day = Day.until(seed, 60 + tick * 4 / 5, bold)
-  parties = annotations.glances(day, none).flat_map(arrow => [arrow.teacher, arrow.learner])
+  parties = annotations.arrows(day, none).flat_map(arrow => [arrow.teacher, arrow.learner])
   busiest = Set.of(parties)
     .keys()
     .filter(who => who != 0)

@@ -1,5 +1,5 @@
 // The step's number on each arrow of a close-up.
-import ./annotations { Glance }
+import ./annotations { Arrow }
 import ./camera { Camera }
 import ./canvas { Canvas, Xy }
 import ./habits { Habit }
@@ -11,16 +11,16 @@ import ./lettering
 pub data Number { habit: Habit, area: Area, anchor: Xy }
 
 // Returns the area that has to be left clear for an arrow's head to be seen.
-pub fn arrowhead(view: Camera, glance: Glance) -> Area {
-  Area.around(view.show(canvas.between(glance.to, glance.control, 0.1)), (44, 44))
+pub fn arrowhead(view: Camera, arrow: Arrow) -> Area {
+  Area.around(view.show(canvas.between(arrow.to, arrow.control, 0.1)), (44, 44))
 }
 
-pub fn Number.new(view: Camera, glance: Glance, taken: [Area]) -> Number {
-  claim result.habit == glance.habit and layout.is_clear_if_it_can_be(result.area, taken)
+pub fn Number.new(view: Camera, arrow: Arrow, taken: [Area]) -> Number {
+  claim result.habit == arrow.habit and layout.is_clear_if_it_can_be(result.area, taken)
 
-  anchor = view.show(canvas.curve(glance.from, glance.control, glance.to, 2)[1])
+  anchor = view.show(canvas.curve(arrow.from, arrow.control, arrow.to, 2)[1])
   area = layout.place(Area.around(anchor, (38, 38)), layout.window, taken)
-  Number { habit: glance.habit, area, anchor }
+  Number { habit: arrow.habit, area, anchor }
 }
 
 pub fn Number.draw_string(self, edit pen: Canvas) {

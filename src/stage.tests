@@ -2,7 +2,7 @@ import math
 import ./reading { area_of, frame_of, says }
 
 // Draws a party with a pixel to the centimetre, and its feet at (150, 480).
-fn close_up(day: Day, party: Party) -> Canvas {
+fn party_picture(day: Day, party: Party) -> Canvas {
   foot = footing(party.at)
   zoom = 1 / foot.scale
   var pen = Canvas.new(300, 500, 1)
@@ -13,7 +13,7 @@ fn close_up(day: Day, party: Party) -> Canvas {
   pen
 }
 
-// Whether a speech bubble's tail is on the head of whoever is at this level of a close-up.
+// Whether a speech bubble's tail is on the head of whoever is at this level of a party's picture.
 fn says_maa(picture: Canvas, level: Int) -> Bool {
   says(picture, "Maa", (150, 288.5 - 84 * F64(level)), 17, ink.navy)
 }
@@ -25,7 +25,7 @@ test "everyone is on the stage, each at their own level, and only bleaters say M
   for (_, thing) in things(day) {
     if thing is :goats { drawn.push(lore.goats) }
     :party(party) = thing else continue
-    picture = close_up(day, party)
+    picture = party_picture(day, party)
     members = party.members.list()
     for level, who in members {
       // A face is larger than a pair of hands.
@@ -87,7 +87,7 @@ test "someone who never learned to bleat doesn't say Maa for those beneath them"
       :three(bottom, middle, top) = party.members else continue
       is_heard = [bottom, middle].any(who => day.looks[who].doing.has(:bleat))
       if not is_heard or day.lore.knows(top, :bleat) { continue }
-      expect not says_maa(close_up(day, party), 2)
+      expect not says_maa(party_picture(day, party), 2)
       carried += 1
     }
   }
@@ -100,7 +100,7 @@ test "each face is found where it's drawn, however its owner leans or rides" {
   day = Day.until(3, 800)
   var leaning = 0
   for party in day.crowd.parties() {
-    (picture, foot) = (close_up(day, party), footing(party.at))
+    (picture, foot) = (party_picture(day, party), footing(party.at))
     for level, who in party.members.list() {
       face = face_of(day, who)
       (x, y) = ((face.at.0 - foot.at.0) / foot.scale, (face.at.1 - foot.at.1) / foot.scale)
