@@ -73,7 +73,7 @@ fn influence(known: Lore, who: Borrower, habit: Habit) -> (Int, Int) {
 
 fn step_list(steps: Habits) -> Text {
   if steps.size() == 0 { return "none" }
-  steps.list().map(habit => "{Int(habit) + 1}").join(", ")
+  steps.list().map(habit => "{habit.step()}").join(", ")
 }
 
 pub fn report(day: Day, who: Borrower) -> Text {
@@ -82,7 +82,7 @@ pub fn report(day: Day, who: Borrower) -> Text {
   for lesson in file.lessons {
     source = lesson.teacher.map(teacher => "from {borrower.name(teacher)}") else "own idea"
     (copied, reached) = influence(day.lore, who, lesson.habit)
-    text.add("{clock.time_text(lesson.tick)}  Step {Int(lesson.habit) + 1}: {source}; ")
+    text.add("{clock.time_text(lesson.tick)}  Step {lesson.habit.step()}: {source}; ")
     text.add("copied by {copied}, reaching {reached}\n")
   }
 

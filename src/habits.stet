@@ -13,6 +13,9 @@ pub table Habit | instruction: Str          | old_instruction: Str {
 
 pub const count = 8
 
+// A habit's number in the bank's procedure, from 1 to 8.
+pub fn Habit.step(self) -> Int { Int(self) + 1 }
+
 // A set of habits.
 pub data Habits { flags: [Bool; count] = [false; count] }
 

@@ -28,7 +28,7 @@ pub fn entries(day: Day) -> List<Entry> {
     }
 
     if day.amended.get(habit) is some(tick) {
-      text = "Step {Int(habit) + 1} is amended, and has always read: {habit.instruction}."
+      text = "Step {habit.step()} is amended, and has always read: {habit.instruction}."
       all.push(Entry { tick, text, is_amendment: true })
     }
   }
@@ -69,7 +69,7 @@ fn closing_remarks(is_approved: Bool) -> List<Entry> {
 
 // Says how far a habit has got, and gives the longest chain of glances that carried it.
 fn habit_summary(day: Day, habit: Habit) -> Text {
-  heading = "{Int(habit) + 1}. {habit.instruction}"
+  heading = "{habit.step()}. {habit.instruction}"
   if not day.lore.knows(lore.goats, habit) { return "{heading}: never thought of\n" }
 
   chains = List.filled_by(crowd.size + 1, who => day.lore.lineage(who, habit))

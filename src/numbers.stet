@@ -32,5 +32,5 @@ pub fn Number.draw(self, edit pen: Canvas) {
   (x, y) = @area.center()
   pen.oval((x, y), (19, 19), ink.white)
   pen.oval((x, y), (16, 16), ink.red)
-  lettering.write(edit pen, "{Int(@habit) + 1}", (x, y + 9), 18, ink.white, :center)
+  lettering.write(edit pen, "{@habit.step()}", (x, y + 9), 18, ink.white, :center)
 }

@@ -63,7 +63,7 @@ fn draw_panel(edit pen: Canvas, day: Day, habit: Habit) {
   })
 
   pen.oval((29, 29), (16, 16), if is_required { ink.red } else { ink.navy })
-  lettering.write(edit pen, "{Int(habit) + 1}", (29, 38), 18, ink.white, :center)
+  lettering.write(edit pen, "{habit.step()}", (29, 38), 18, ink.white, :center)
   write_caption(edit pen, if is_required { habit.instruction } else { habit.old_instruction })
   meter(edit pen, day.census.believers(habit), day.census.borrowers.size)
   if is_news {
@@ -112,7 +112,7 @@ fn bench(edit pen: Canvas) {
 }
 
 fn old_way(edit pen: Canvas, habit: Habit) {
-  (who, still) = (Int(habit) + 1, Pose {})
+  (who, still) = (habit.step(), Pose {})
   match habit {
     :eat_form => {
       model(edit pen, who, (-20, 0), still)
@@ -159,7 +159,7 @@ fn old_way(edit pen: Canvas, habit: Habit) {
 }
 
 fn new_way(edit pen: Canvas, habit: Habit, beat: F64) {
-  who = Int(habit) + 1
+  who = habit.step()
   pose = Pose { doing: Habits.of(each => each == habit), beat }
   match habit {
     :eat_form => {
