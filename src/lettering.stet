@@ -43,8 +43,6 @@ table strokes_of(letter: Char) -> Str {
   '.'  => "08 08"
   ','  => "17 09"
   ':'  => "03 03,08 08"
-  '%'  => "08 60,01 01,67 67"
-  '?'  => "02 ~00 20 ~40 42 ~43 25,28 28"
   else => panic("the card has no such letter")
 }
 
@@ -128,4 +126,4 @@ test "a letter stands on its baseline" {
   expect pen.color_at((20, 8)).rgb == 0xffffff
 }
 
-expect glyphs("The quick brown fox jumps over a lazy dog: 0123456789%, ?.").size == 58
+expect glyphs("The quick brown fox jumps over a lazy dog: 0123456789, .").size == 56

@@ -19,7 +19,6 @@ const hesitation = 20
 pub type Manner {
   nerve: Nerve,
   pub readonly act: Habit? = none,
-  pub readonly act_began: Int = 0,
   pub readonly bites: Int = 0,  // How many bites they've taken out of their forms.
   act_ends: Int = 0,
   sprig_ends: Int = 0,
@@ -60,7 +59,6 @@ pub fn Manner.advance(edit self, tick: Int, held: Habits, edit rng: random.Rng) 
     none
   }
 
-  @act_began = tick
   @act_ends = tick + rng.between(14, 26)
   if @act is :eat_form { @bites += 1 }
 }
