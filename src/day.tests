@@ -184,7 +184,11 @@ test "a seed and a bold applicant always give the same day, and another applican
   expect Day.until(11, 400, 79).lore.origins != origins
 }
 
-// The audit above covers this day. These are the moments that make it worth auditing.
+// This is over three times as confident as any applicant can look without being bold.
+const very_confident = 1000
+
+// The goats' lead has to be wide enough for a bold applicant at their proudest, which is in a
+// three. The audit above covers this day. These are the moments that make it worth auditing.
 test "a bold applicant in a three outshines the others, but not the goats" {
   set_time_limit(120s)
   var day = Day.new(3, 270), proudest = 0, copied_goats = 0
@@ -199,11 +203,11 @@ test "a bold applicant in a three outshines the others, but not the goats" {
       at = day.looks[who].at
       if is_plainly_in_sight(at, day.goats.at) and is_plainly_in_sight(at, bold.at) {
         expect origin.sighting?.teacher == lore.goats
-        if bold.confidence > 1000 { copied_goats += 1 }
+        if bold.confidence > very_confident { copied_goats += 1 }
       }
     }
   }
 
-  // The goats' own confidence was once 1,000.
-  expect proudest > 1000 and copied_goats > 0
+  // The lead was put to the test: someone who saw both at such a moment still copied the goats.
+  expect proudest > very_confident and copied_goats > 0
 }
