@@ -1,24 +1,11 @@
 import ./clock
-import ./reading { area_of, frame_of }
+import ./reading { area_of, frame_of, stands }
 import ./sight
-
-// Returns the place on the card that's this far up each applicant's figure, wherever they stand or
-// ride.
-fn on_each_figure(day: Day, height: Int) -> Map<Int, canvas.Xy> {
-  var places = Map<Int, canvas.Xy>()
-  for party in day.crowd.parties() {
-    for level, who in party.members.list() {
-      places[who] = above(party.at, F64(party.at.height() + 84 * level + height))
-    }
-  }
-
-  places
-}
 
 // How much red there is over an applicant's head. An arrow's head covers more than twice as much as
 // its tail does.
 fn red_over(frame: Canvas, day: Day, who: Int) -> Int {
-  (x, y) = on_each_figure(day, 180)[who]
+  (x, y) = stands(day)[who].point(0, 180)
   area_of(frame, ink.red, (x - 13, y - 13), (26, 26))
 }
 
@@ -113,7 +100,7 @@ fn is_marked(pen: Canvas, at: canvas.Xy) -> Bool {
 fn missed_by_arrows(day: Day) -> List<Int> {
   var pen = Canvas.new(1920, 1080, 1), missed = List<Int>()
   draw_arrows(edit pen, day)
-  heads = on_each_figure(day, 178)
+  heads = stands(day).map(stand => stand.point(0, 178))
   for (who, _), origin in day.lore.origins {
     teacher = origin.sighting?.teacher else continue
     if day.tick - origin.tick >= 8 { continue }
@@ -142,8 +129,9 @@ fn read_stare(day: Day) -> Stare {
   if pen.ppm() == blank { return :not_drawn }
 
   from = above(day.goats.at, F64(day.goats.at.height() + 300))
-  is_met = on_each_figure(day, 150).any((who, eyes) => {
-    last_dash = canvas.between(from, eyes, 6.2 / 7)
+  all = stands(day)
+  is_met = List.filled_by(270, i => i + 1).any(who => {
+    last_dash = canvas.between(from, all[who].point(0, 150), 6.2 / 7)
     sight.can_see(day.goats.at, day.looks[who].at) and pen.color_at(last_dash) != ink.white
   })
 

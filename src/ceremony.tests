@@ -1,4 +1,4 @@
-import ./reading { frame_of, says }
+import ./reading { Stamp, frame_of }
 
 fn drawn(draw: fn(edit Canvas)) -> List<u8> {
   var pen = Canvas.new(192, 108, 0.1)
@@ -37,16 +37,12 @@ test "nothing is given away before closing time" {
 test "the stamp gives the manager's verdict, from closing time to the end" {
   (seed, is_approved) = each((3, true), (11, false))
   var day = Day.until(u64(seed), clock.closing - 1)
-  turn = -tau / 50
   for (tick, scale) in [(959, 1.3), (960, 1.3), (965, 1.0), (1120, 1.0)] {
     while day.tick < tick { day.advance() }
-    picture = frame_of(day)
-    at = (585 - 27 * scale * turn.sin(), 205 + 27 * scale * turn.cos())
+    (picture, mark) = (frame_of(day), Stamp { center: (585, 205), scale })
     is_decided = tick >= 960
-    expect says(picture, "Approved", at, 54 * scale, ink.green, turn: turn)
-      == (is_decided and is_approved)
-    expect says(picture, "Refused", at, 54 * scale, ink.red, turn: turn)
-      == (is_decided and not is_approved)
+    expect mark.says(picture, "Approved", 27, 54, ink.green) == (is_decided and is_approved)
+    expect mark.says(picture, "Refused", 27, 54, ink.red) == (is_decided and not is_approved)
   }
 }
 

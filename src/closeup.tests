@@ -2,7 +2,7 @@ import math { tau }
 import ./canvas { Placement }
 import ./card
 import ./crowd
-import ./reading { frame_following, points_in, says, stands }
+import ./reading { Stamp, frame_following, points_in, says, stands }
 
 fn name_of(who: Int) -> Text {
   if who == 0 { "The gentleman" } else { "Applicant {who}" }
@@ -35,22 +35,6 @@ test "the caption has the borrower's name, and the time now" {
   expect says(frame, time, (672, 128), 22, ink.sky, :right)
 }
 
-// Whether a line of the stamp, on either side of the window, has these words.
-fn is_stamped(
-  frame: Canvas,
-  words: Str,
-  line: F64,
-  size: F64,
-  scale: F64,
-  color: canvas.Color,
-) -> Bool {
-  turn = -tau / 50
-  [522.0, 1398.0].any(x => {
-    at = (x - line * scale * turn.sin(), 250 + line * scale * turn.cos())
-    says(frame, words, at, size * scale, color, turn: turn)
-  })
-}
-
 test "the stamp has the borrower's own verdict and name, from closing time to the end" {
   set_time_limit(120s)
   (seed, who, is_approved) =
@@ -59,12 +43,14 @@ test "the stamp has the borrower's own verdict and name, from closing time to th
   for (tick, scale) in [(959, 1.3), (960, 1.3), (965, 1.0), (1120, 1.0)] {
     while day.tick < tick { day.advance() }
     frame = frame_following(day, who)
+    sides = [522.0, 1398.0][..].map(x => Stamp { center: (x, 250), scale })
     for (word, color, is_true) in [
       ("Approved", ink.green, is_approved),
       ("Refused", ink.red, not is_approved),
     ] {
-      expect is_stamped(frame, word, 4, 42, scale, color) == (tick >= 960 and is_true)
-      expect is_stamped(frame, name_of(who), 38, 20, scale, color) == (tick >= 960 and is_true)
+      is_due = tick >= 960 and is_true
+      expect sides.any(mark => mark.says(frame, word, 4, 42, color)) == is_due
+      expect sides.any(mark => mark.says(frame, name_of(who), 38, 20, color)) == is_due
     }
   }
 }
@@ -458,9 +444,8 @@ test "a teacher's head and ring show, though they're where the stamp usually lan
     expect frame.color_at(on_head) == hall.color_at(on_head)
   }
 
-  ((x, y), turn) = (labels_for(day, 107).stamp, -tau / 50)
-  at = (x - 5.2 * turn.sin(), y + 5.2 * turn.cos())
-  expect says(frame, "Refused", at, 42 * 1.3, ink.red, turn: turn) and check_stamps(day) > 0
+  mark = Stamp { center: labels_for(day, 107).stamp, scale: 1.3 }
+  expect mark.says(frame, "Refused", 4, 42, ink.red) and check_stamps(day) > 0
 }
 
 // Whether a stamp that's drawn here inks any pixel within `reach` of a tagged head.

@@ -30,6 +30,13 @@ test "the notice shows each line of the minutes as it's written" {
   expect posted >= 19
 }
 
+// Returns each bar of the gauge that has the red arrow over it.
+fn bars_pointed_at(frame: Canvas) -> List<Int> {
+  List.filled_by(bar_count, bar => bar).filter(bar => {
+    [968.0, 985.0].all(y => frame.color_at((1193 + 14.7 * F64(bar), y)) == ink.red)
+  })
+}
+
 test "the gauge puts the gentleman in the green bar just when he's approved" {
   (seed, is_approved) = each((3, true), (11, false))
   day = Day.until(u64(seed), clock.closing)
@@ -41,11 +48,7 @@ test "the gauge puts the gentleman in the green bar just when he's approved" {
   expect tall.is_near(2.8 * F64(approvals.count(each => each)).sqrt(), 1)
   expect area_of(frame, ink.green, (1200, 960), (440, 79)) == 0
 
-  pointed = List.filled_by(bar_count, bar => bar).filter(bar => {
-    frame.color_at((1193 + 14.7 * F64(bar), 968)) == ink.red
-      and frame.color_at((1193 + 14.7 * F64(bar), 985)) == ink.red
-  })
-
+  pointed = bars_pointed_at(frame)
   expect pointed == [bars(day.census)[lore.goats]] and (pointed == [0]) == is_approved
 }
 
@@ -56,10 +59,7 @@ test "the gauge points at the followed borrower by name, and the notice doesn't 
     each((0, "The gentleman", false), (58, "Applicant 58", true), (35, "Applicant 35", false))
   day = Day.until(11, clock.closing)
   frame = frame_following(day, who)
-  pointed = List.filled_by(bar_count, bar => bar).filter(bar => {
-    [968.0, 985.0].all(y => frame.color_at((1193 + 14.7 * F64(bar), y)) == ink.red)
-  })
-
+  pointed = bars_pointed_at(frame)
   expect pointed == [bars(day.census)[who]] and (pointed == [0]) == is_approved
   x = 1193 + 14.7 * F64(pointed[0])
   expect says(frame, name, (x + 18, 979), 13, ink.red, :left)

@@ -1,4 +1,5 @@
 // Helpers that read a finished picture, as a viewer would.
+import math { tau }
 import ./borrower { Borrower }
 import ./canvas { Canvas, Color, Placement, Xy, rgb }
 import ./card
@@ -94,6 +95,16 @@ pub fn says(
   }
 
   strokes > 0
+}
+
+// A tilted stamp, which is larger than life as it comes down.
+pub data Stamp { center: Xy, scale: F64 }
+
+// Whether the stamp has these words, on the baseline that's `drop` below its middle.
+pub fn Stamp.says(self, picture: Canvas, words: Str, drop: F64, size: F64, color: Color) -> Bool {
+  turn = -tau / 50
+  at = (@center.0 - drop * @scale * turn.sin(), @center.1 + drop * @scale * turn.cos())
+  says(picture, words, at, size * @scale, color, turn: turn)
 }
 
 // Where a stroke covers all but a sliver of a pixel, rounding can leave it a shade off.
