@@ -1,22 +1,25 @@
 // The red marks that explain the scene: who has just copied whom, and where the goats are going.
 import math { tau }
+import ./bodies { Body, point_on }
 import ./borrower { Borrower }
+import ./camera
 import ./canvas { Canvas, Xy }
-import ./ceremony
 import ./day { Day }
-import ./figures
 import ./habits { Habit }
 import ./ink
 import ./lore
 import ./scenery { above, standing_at }
 import ./sight
-import ./stage
 
 // For how many ticks a convert is marked with an arrow, and with a stain on the floor.
 const arrow_ticks = 8
 const stain_ticks = 45
 
 const arrow_width = 4.2
+
+// How far a ring's string reaches to each side of its radius, in the ordinary view's units. It's
+// rounded up to a tenth.
+const ring_overhang = (10 * (ink.string_width / 2 / camera.zoom)).ceil() / 10
 
 data Conversion { who: Int, habit: Habit, age: Int, teacher: Int }
 
@@ -50,19 +53,6 @@ pub fn draw_in_air(edit pen: Canvas, day: Day, followed: Borrower?) {
   draw_stare(edit pen, day)
 }
 
-// Returns the place on the card that's this far up a borrower, who may be standing on the
-// furniture, riding in a three or on the roof of their house.
-pub fn on_figure(day: Day, who: Int, height: F64) -> Xy {
-  at = day.looks[who].at
-  lift = if who == lore.goats {
-    ceremony.goats_height(day)
-  } else {
-    figures.storey * F64(day.crowd.level_of(who))
-  }
-
-  above(at, F64(at.height()) + lift + height)
-}
-
 // An arrow of imitation, which is pulled toward `control`.
 pub data Arrow { teacher: Int, learner: Int, habit: Habit, from: Xy, control: Xy, to: Xy }
 
@@ -75,7 +65,7 @@ pub fn arrows(day: Day, followed: Borrower?) -> List<Arrow> {
       and (followed is none or followed == arrow.teacher or followed == arrow.learner)
   }
 
-  ring = stage.ring_of(day, followed)
+  ring = ring_of(day, followed)
   recent_conversions(day, arrow_ticks)
     .filter(each => followed is none or followed == each.teacher or followed == each.who)
     .map(conversion => {
@@ -88,9 +78,11 @@ pub fn arrows(day: Day, followed: Borrower?) -> List<Arrow> {
     })
 }
 
+fn ring_of(day: Day, followed: Borrower?) -> canvas.Circle? { Body(day, try followed).ring() }
+
 fn arrow_of(day: Day, conversion: Conversion) -> Arrow {
   Conversion { who, habit, teacher, .. } = conversion
-  (source, to) = (on_figure(day, teacher, 175), on_figure(day, who, 180))
+  (source, to) = (point_on(day, teacher, 175), point_on(day, who, 180))
 
   // An arrow from the goats starts a little way off, so as not to hide what they're doing.
   from = canvas.between(source, to, if teacher == lore.goats { 0.35 } else { 0.0 })
@@ -105,8 +97,7 @@ fn arrow_of(day: Day, conversion: Conversion) -> Arrow {
 fn Arrow.kept_out_of(self, ring: canvas.Circle, day: Day, is_inward: Bool) -> Arrow {
   claim result.teacher == @teacher and result.learner == @learner and result.habit == @habit
 
-  // The ring's own line reaches a little to each side of its radius.
-  (center, inner, outer) = (ring.center, ring.radius - 1.7, ring.radius + 1.7)
+  (center, inner, outer) = (ring.center, ring.radius - ring_overhang, ring.radius + ring_overhang)
   middle = ink.middle_of_head(@from, @control, @to, arrow_width) else return self
   if canvas.distance(center, middle) >= outer and canvas.distance(center, @to) >= inner {
     return self
@@ -117,7 +108,7 @@ fn Arrow.kept_out_of(self, ring: canvas.Circle, day: Day, is_inward: Bool) -> Ar
   far = if canvas.distance(center, end) >= shortest {
     end
   } else {
-    toward(center, stage.face_of(day, other).at, shortest)
+    toward(center, Body(day, other).face, shortest)
   }
 
   near = toward(center, far, outer)
@@ -132,7 +123,7 @@ fn toward(from: Xy, to: Xy, length: F64) -> Xy {
 }
 
 fn draw_arrows(edit pen: Canvas, day: Day, followed: Borrower? = none) {
-  pen.sparing(stage.ring_of(day, followed), (edit air) => {
+  pen.sparing(ring_of(day, followed), (edit air) => {
     for arrow in arrows(day, followed) {
       ink.arrow(edit air, arrow.from, arrow.control, arrow.to, arrow_width)
     }
@@ -163,7 +154,7 @@ fn draw_stare(edit pen: Canvas, day: Day) {
   if day.goats.act is :stare
       and day.goats.victim is some(victim)
       and sight.can_see(day.goats.at, day.looks[victim].at) {
-    (from, to) = (on_figure(day, lore.goats, 300), on_figure(day, victim, 150))
+    (from, to) = (point_on(day, lore.goats, 300), point_on(day, victim, 150))
     for dash in 1..7 {
       pen.line(
         [canvas.between(from, to, F64(dash) / 7), canvas.between(from, to, (F64(dash) + 0.4) / 7)],

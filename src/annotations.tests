@@ -182,7 +182,7 @@ test "following someone leaves just the arrows that are to or from them" {
     own = all.filter(arrow => arrow.teacher == who or arrow.learner == who)
     var drawn = Canvas.new(192, 108, 0.1), expected = Canvas.new(192, 108, 0.1)
     draw_in_air(edit drawn, day, who)
-    (shown, ring) = (arrows(day, who), stage.ring_of(day, who))
+    (shown, ring) = (arrows(day, who), ring_of(day, who))
     expect shown.size == own.size
     for i, arrow in shown {
       // Only an arrow that ends by the ring may take another way.

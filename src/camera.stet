@@ -1,9 +1,8 @@
 // Which part of the ordinary view fills the hall's window in a close-up.
-import ./annotations
+import ./bodies { Body }
 import ./borrower { Borrower }
 import ./canvas { Placement, Xy }
 import ./day { Day }
-import ./lore
 import ./scenery { bottom_right, top_left }
 
 pub const zoom = 3.0
@@ -12,7 +11,7 @@ pub const zoom = 3.0
 pub data Camera { center: Xy }
 
 pub fn Camera.on(day: Day, who: Borrower) -> Camera {
-  (x, y) = annotations.on_figure(day, who, if who == lore.goats { 180 } else { 85 })
+  (x, y) = bodies.middle_of(day, who)
   across = (bottom_right.0 - top_left.0) / zoom / 2
   down = (bottom_right.1 - top_left.1) / zoom / 2
   Camera {
@@ -27,6 +26,19 @@ pub fn Camera.on(day: Day, who: Borrower) -> Camera {
 pub fn Camera.show(self, place: Xy) -> Xy {
   (x, y) = canvas.between(top_left, bottom_right, 0.5)
   (x + zoom * (place.0 - @center.0), y + zoom * (place.1 - @center.1))
+}
+
+// Finds a borrower in the close-up. They may be outside the window.
+pub fn Camera.body_of(self, day: Day, who: Borrower) -> Body {
+  claim result.who == who
+
+  body = Body(day, who)
+  Body {
+    ..body,
+    face: @show(body.face),
+    extent_center: @show(body.extent_center),
+    scale: zoom * body.scale,
+  }
 }
 
 pub fn Camera.placement(self) -> Placement { Placement { at: @show((0, 0)), scale: zoom } }

@@ -30,7 +30,7 @@ pub fn draw(edit pen: Canvas, day: Day, who: Borrower) {
 
   // The strings go under everything that has to be read.
   labels = Labels(day, view, who)
-  pen.sparing(labels.own.ring(), (edit around) => {
+  pen.sparing(view.body_of(day, who).ring(), (edit around) => {
     for number in labels.numbers { number.draw_string(edit around) }
   })
 
@@ -58,9 +58,9 @@ fn Labels.new(day: Day, view: Camera, who: Borrower) -> Labels {
   arrows = annotations.arrows(day, who)
   teachers = teachers_of(who, arrows)
   var taken = arrows.map(arrow => numbers.arrowhead(view, arrow))
-  for owner in [who] + teachers { taken.push(tags.figure_area(day, view, owner)) }
+  for owner in [who] + teachers { taken.push(view.body_of(day, owner).area()) }
 
-  own = Tag(day, view, who, fixtures(day, usual_stamp(view)) + taken)
+  own = Tag(view.body_of(day, who), fixtures(day, usual_stamp(view)) + taken)
   taken.extend([own.area, own.string_area()])
   var labels = Labels {
     own,
@@ -81,7 +81,7 @@ fn Labels.new(day: Day, view: Camera, who: Borrower) -> Labels {
     }
 
     if teacher == tied?.who { continue }
-    tag = Tag(day, view, teacher, taken)
+    tag = Tag(view.body_of(day, teacher), taken)
     taken.push(tag.area)
     labels.teachers.push(tag)
   }
@@ -140,15 +140,15 @@ fn stamp_center(day: Day, view: Camera, own: Tag, arrows: [annotations.Arrow]) -
   if day.approvals is none { return usual }
 
   // These are the teachers' tags as they'd hang if nothing were in the way.
-  teachers = teachers_of(own.who, arrows).map(teacher => Tag(day, view, teacher, []))
+  teachers = teachers_of(own.who, arrows).map(teacher => Tag(view.body_of(day, teacher), []))
   if teachers.all(tag => ceremony.gap_to_named_stamp(day, usual, tag.head) >= tag.outer_radius()) {
     return usual
   }
 
   // It spares their bodies, their tags and the arrows too, if it can.
-  needed = [caption_area, own.area, own.string_area(), tags.whole_figure_area(day, view, own.who)]
+  needed = [caption_area, own.area, own.string_area(), view.body_of(day, own.who).extent()]
     + teachers.map(tag => tag.ring_area())
-  wished = teachers.flat_map(tag => [tags.figure_area(day, view, tag.who), tag.area])
+  wished = teachers.flat_map(tag => [view.body_of(day, tag.who).area(), tag.area])
     + arrows.filter_map(arrow => Area.spanning([
       view.show(arrow.from),
       view.show(arrow.control),

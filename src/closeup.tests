@@ -1,4 +1,5 @@
 import math { tau }
+import ./bodies { Body }
 import ./canvas { Placement }
 import ./card
 import ./crowd
@@ -146,7 +147,10 @@ test "each tag is level with its owner's head and beside it, and rings nobody el
   all = stands(day)
   for who, stand in all {
     view = Camera.on(day, who)
-    tag = Tag(day, view, who, fixtures(day, usual_stamp(view)) + [tags.figure_area(day, view, who)])
+    tag = Tag(
+      view.body_of(day, who),
+      fixtures(day, usual_stamp(view)) + [view.body_of(day, who).area()],
+    )
     (x, y) = tag.area.center()
     gap = (x - tag.head.0).abs() - tag.area.size().0 / 2
     expect y.is_near(tag.head.1, 1) and tag.radius < gap < 500 * stand.scale
@@ -238,7 +242,7 @@ fn check_labels(day: Day, who: Int) -> Int {
 
   var out_of_view = 0
   for i, tag in labels.teachers {
-    (x, y) = view.show(stage.face_of(day, tag.who).at)
+    (x, y) = view.show(Body(day, tag.who).face)
     expect tag.head == (x, y)
     if 276 <= x <= 1643.9 and 84 <= y <= 939.9 { continue }
     out_of_view += 1
@@ -254,7 +258,7 @@ fn check_labels(day: Day, who: Int) -> Int {
         .filter(each => each.knot is not none)
         .flat_map(each => [each.area, each.string_area().grown(5, 0)])
       + [labels.own.string_area()]
-      + ([who] + due).map(owner => tags.figure_area(day, view, owner))
+      + ([who] + due).map(owner => view.body_of(day, owner).area())
       + annotations.arrows(day, who).map(arrow => numbers.arrowhead(view, arrow))
     expect edge.holds(tag.area) or layout.nearest_free(tag.area, edge, taken) is none
   }
@@ -341,14 +345,14 @@ test "however full the window is, every label gets a place, and a free one if th
   set_time_limit(120s)
   day = Day.until(3, 60)
   (view, taken) = (Camera.on(day, followed), clutter[..].map(each => each.area()))
-  for who in 0..=270 by 9 { check_place(Tag(day, view, who, taken).area, taken) }
+  for who in 0..=270 by 9 { check_place(Tag(view.body_of(day, who), taken).area, taken) }
   arrows = annotations.arrows(day, none)
   expect not arrows.is_empty()
   for arrow in arrows {
     for others in [taken, [layout.window]] { check_place(Number(view, arrow, others).area, others) }
   }
 
-  check_place(Tag(day, view, followed, [layout.window]).area, [layout.window])
+  check_place(Tag(view.body_of(day, followed), [layout.window]).area, [layout.window])
 }
 
 // Returns just the hall of a close-up, with the arrows of `who` and no labels.
@@ -404,7 +408,7 @@ test "the gentleman's tag is beside his raincoat when his head is out of view" {
 
 // Returns everyone who has just copied the gentleman, and whose close-up leaves out his head.
 fn copiers_below_him(day: Day) -> List<Int> {
-  head = stage.face_of(day, 0).at
+  head = Body(day, 0).face
   arrows_due(day, 0)
     .map(((_, learner, _)) => learner)
     .filter(who => Camera.on(day, who).show(head).1 < 84)
@@ -550,14 +554,14 @@ fn arrowhead_beyond(view: Camera, arrow: annotations.Arrow, center: Xy, reach: F
 // near whoever copied.
 fn check_arrowheads(day: Day, who: Borrower) {
   (view, arrows) = (Camera.on(day, who), annotations.arrows(day, who))
-  Tag { head, radius, .. } = Tag(day, view, who, [])
+  Tag { head, radius, .. } = Tag(view.body_of(day, who), [])
   usual =
     annotations.arrows(day, none).filter(arrow => arrow.teacher == who or arrow.learner == who)
   expect arrows.size == usual.size
   for i, arrow in arrows {
     if arrowhead_beyond(view, usual[i], head, 0) == 0 { continue }
     expect arrowhead_beyond(view, arrow, head, radius + 5) >= 150
-    (tip, face) = (view.show(arrow.to), view.show(stage.face_of(day, arrow.learner).at))
+    (tip, face) = (view.show(arrow.to), view.show(Body(day, arrow.learner).face))
     expect (tip.0 - face.0).hypot(tip.1 - face.1) < 3 * radius
   }
 }

@@ -249,11 +249,11 @@ fn Party.walk(edit self, goal: Point, side: Side) {
   }
 }
 
-// Returns how many others an applicant is on top of.
-pub fn Crowd.level_of(self, who: Number) -> Int {
+// Returns an applicant's party, and how many others in it they're on top of.
+pub fn Crowd.find(self, who: Number) -> (read Party, Int) {
   for queue in @queues {
     for party in queue.parties {
-      if party.members.list().find(who) is some(level) { return level }
+      if party.members.list().find(who) is some(level) { return (party, level) }
     }
   }
 

@@ -18,6 +18,9 @@ pub const wood = rgb(0xa9764f)
 // How far an outline reaches beyond its shape. Things are drawn in centimetres.
 pub const edge = 2.6
 
+// How wide a tag's string is on the card, and so the ring that it makes around a head.
+pub const string_width = 10.0
+
 pub fn ball(edit pen: Canvas, center: Xy, radii: Xy, color: Color) {
   pen.oval(center, (radii.0 + edge, radii.1 + edge), navy)
   pen.oval(center, radii, color)

@@ -1,23 +1,19 @@
 // Everything in the hall that changes or can be walked behind, drawn from the back to the front.
 import ./annotations
+import ./bodies { applicant_pose, footing, goats_body, goats_pose, goats_scale, seat_at }
 import ./borrower { Borrower }
 import ./canvas { Canvas, Placement }
 import ./ceremony
 import ./clock
 import ./crowd { Party }
 import ./day { Day }
-import ./figures { Pose }
+import ./figures
 import ./hall { Furniture, Point }
 import ./ink
 import ./lore
 import ./props
 import ./raincoat
 import ./scenery { standing_at }
-
-// The goats are drawn a little larger than life, so that they can be found.
-const goats_scale = 1.25
-
-pub const ring_radius = 33.0
 
 type Thing = furniture(Furniture) | column(Point) | plant(Int) | party(Party) | goats | house
 
@@ -64,28 +60,8 @@ pub fn draw(edit pen: Canvas, day: Day, followed: Borrower? = none) {
   annotations.draw_in_air(edit pen, day, followed)
 }
 
-// Returns where to draw someone who stands here, on the furniture if there is any.
-fn footing(at: Point) -> Placement {
-  Placement { ..standing_at(at), at: scenery.above(at, F64(at.height())) }
-}
-
 fn shadow(edit pen: Canvas, radius: F64) {
   pen.oval((0, 0), (radius, radius * 0.35), ink.navy.faded(0.16))
-}
-
-fn applicant_pose(day: Day, party: Party, level: Int, who: crowd.Number) -> Pose {
-  Pose {
-    doing: day.looks[who].doing,
-    stance: if level > 0 { :riding } else if party.is_walking { :walking } else { :standing },
-    beat: F64(day.tick + 3 * who),
-    bites: day.manner(who).bites,
-    is_steady: party.members is :three(..),
-    is_nervous: day.census.borrowers[who].size() == 0,
-  }
-}
-
-fn seat_at(party: Party, level: Int) -> Placement {
-  Placement { at: (0, -figures.storey * F64(level)), is_mirrored: party.faces_left }
 }
 
 fn draw_party(edit pen: Canvas, day: Day, party: Party) {
@@ -113,23 +89,6 @@ fn draw_party(edit pen: Canvas, day: Day, party: Party) {
   })
 }
 
-fn goats_pose(day: Day) -> Pose {
-  Pose {
-    doing: day.looks[lore.goats].doing,
-    stance: if day.goats.route.is_empty() { :standing } else { :walking },
-    beat: F64(day.tick),
-    bites: day.goats.bites,
-  }
-}
-
-fn goats_body(day: Day) -> Placement {
-  Placement {
-    at: (0, -ceremony.goats_height(day)),
-    is_mirrored: day.goats.faces_left,
-    scale: goats_scale,
-  }
-}
-
 pub fn draw_goats(edit pen: Canvas, day: Day) {
   claim before raincoat.draw(_, shown) {
     not day.looks.is_empty() and shown.doing == day.looks[lore.goats].doing
@@ -153,27 +112,4 @@ pub fn draw_goats(edit pen: Canvas, day: Day) {
       foot.place(mouth, (edit air) => figures.bubble(edit air, "Maa"))
     }
   })
-}
-
-// Returns the ring around a followed applicant's head, in the ordinary view. The goats have none.
-pub fn ring_of(day: Day, followed: Borrower?) -> canvas.Circle? {
-  who = try followed
-  if who == lore.goats { return none }
-  face = face_of(day, who)
-  canvas.Circle { center: face.at, radius: ring_radius * face.scale }
-}
-
-// Returns where a borrower's face is drawn, how large, and whether it's turned to the left.
-pub fn face_of(day: Day, who: Borrower) -> Placement {
-  (body, face) = if who == lore.goats {
-    (goats_body(day), raincoat.face_at(goats_pose(day)))
-  } else {
-    party = day.crowd.parties().first_where(each => each.members.list().has(who))
-      else panic("every applicant is in a queue")
-    level = day.crowd.level_of(who)
-    (seat_at(party, level), figures.face_at(applicant_pose(day, party, level, who)))
-  }
-
-  foot = footing(day.looks[who].at)
-  Placement { ..body, at: foot.locate(body.locate(face)), scale: foot.scale * body.scale }
 }

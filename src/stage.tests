@@ -1,4 +1,5 @@
 import math
+import ./bodies { Body }
 import ./reading { area_of, frame_of, says }
 
 // Draws a party with a pixel to the centimetre, and its feet at (150, 480).
@@ -102,9 +103,9 @@ test "each face is found where it's drawn, however its owner leans or rides" {
   for party in day.crowd.parties() {
     (picture, foot) = (party_picture(day, party), footing(party.at))
     for level, who in party.members.list() {
-      face = face_of(day, who)
-      (x, y) = ((face.at.0 - foot.at.0) / foot.scale, (face.at.1 - foot.at.1) / foot.scale)
-      expect 125 < -y - 84 * F64(level) < 150 and face.is_mirrored == party.faces_left
+      Body { face, faces_left, .. } = Body(day, who)
+      (x, y) = ((face.0 - foot.at.0) / foot.scale, (face.1 - foot.at.1) / foot.scale)
+      expect 125 < -y - 84 * F64(level) < 150 and faces_left == party.faces_left
       expect area_of(picture, figures.outfit(who).skin, (130 + x, 460 + y), (40, 40)) > 160
       leaning += Int(x.abs() > 30)
     }
@@ -116,7 +117,7 @@ test "each face is found where it's drawn, however its owner leans or rides" {
 // The goats walk in, butt someone from a sofa, and jump onto their roof.
 test "the top goat's face is found where it's drawn" {
   day = Day.until(3, each(5, 480, 1056))
-  (x, y) = face_of(day, lore.goats).at
+  (x, y) = Body(day, lore.goats).face
   var pen = Canvas.new(60, 60, 1)
   pen.place(
     Placement { at: (30 - 3 * x, 30 - 3 * y), scale: 3 },

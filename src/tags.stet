@@ -1,11 +1,11 @@
 // The tags that say who is who in a close-up. Each is on a string that leads to its owner.
 import math { tau }
-import ./annotations
+import ./bodies { Body }
 import ./borrower { Borrower }
 import ./camera { Camera }
 import ./canvas { Canvas, Color, Xy }
 import ./day { Day }
-import ./ink
+import ./ink { string_width }
 import ./layout { Area }
 import ./lettering
 import ./lore
@@ -14,7 +14,6 @@ import ./scenery
 import ./stage
 
 const letter_size = 22.0
-const string_width = 10.0
 
 // `head` and `radius` are those of a circle on the card, around its owner's head. The string leads
 // there, unless it has a `knot` on the raincoat.
@@ -25,20 +24,6 @@ fn text_for(who: Borrower) -> Text {
 }
 
 fn size_for(who: Borrower) -> Xy { (lettering.width_of(text_for(who), letter_size) + 34, 48) }
-
-// Returns the area that has to be left clear for a borrower's head and body to be seen.
-pub fn figure_area(day: Day, view: Camera, who: Borrower) -> Area {
-  face = stage.face_of(day, who)
-  (width, above, below) = if who == lore.goats { (130.0, 55.0, 240.0) } else { (84.0, 42.0, 148.0) }
-  ((x, y), scale) = (view.show(face.at), camera.zoom * face.scale)
-  Area.around((x, y + (below - above) * scale / 2), (width * scale, (above + below) * scale))
-}
-
-// Returns an area that holds an applicant in any pose, with their form and their bubble.
-pub fn whole_figure_area(day: Day, view: Camera, who: Borrower) -> Area {
-  scale = camera.zoom * stage.face_of(day, who).scale
-  Area.around(view.show(annotations.on_figure(day, who, 108)), (220 * scale, 236 * scale))
-}
 
 // Returns the strip along the window's edge that a head is beyond, or none if it's in view.
 fn edge_toward(head: Xy, size: Xy) -> Area? {
@@ -52,25 +37,20 @@ fn edge_toward(head: Xy, size: Xy) -> Area? {
 
 // Hangs a tag level with its owner's head, behind their back if there's room. If they're out of
 // view, it's at the edge of the window, unless that's full.
-pub fn Tag.new(day: Day, view: Camera, who: Borrower, taken: [Area]) -> Tag {
-  claim result.who == who and layout.is_clear_if_it_can_be(result.area, taken)
+pub fn Tag.new(owner: Body, taken: [Area]) -> Tag {
+  claim result.who == owner.who and layout.is_clear_if_it_can_be(result.area, taken)
 
-  face = stage.face_of(day, who)
-  (head, scale) = (view.show(face.at), camera.zoom * face.scale)
-  size = size_for(who)
-
-  // The tag is beyond the reach of a flapping sleeve.
-  (radius, reach) = if who == lore.goats { (56.0, 125.0) } else { (stage.ring_radius, 70.0) }
-  back = if face.is_mirrored { 1.0 } else { -1.0 }
+  (head, size) = (owner.face, size_for(owner.who))
+  back = if owner.faces_left { 1.0 } else { -1.0 }
   room = edge_toward(head, size) else layout.window
   choices = [back, -back][..].map(side => {
-    wanted = Area.around((head.0 + side * (reach * scale + size.0 / 2), head.1), size)
+    wanted = Area.around((head.0 + side * (owner.reach() + size.0 / 2), head.1), size)
     spot = layout.place(wanted, room, taken)
     (spot, spot.squared_distance(wanted))
   })
 
   (area, _) = if choices[0].1 <= choices[1].1 { choices[0] } else { choices[1] }
-  Tag { who, area, head, radius: radius * scale }
+  Tag { who: owner.who, area, head, radius: owner.head().radius }
 }
 
 // Ties the gentleman's tag to his raincoat. Returns none unless that's in view and his head isn't.
@@ -79,14 +59,15 @@ pub fn Tag.on_raincoat(day: Day, view: Camera, followed: Borrower, taken: [Area]
     tag.who == lore.goats and layout.is_clear_if_it_can_be(tag.area, taken)
   }
 
-  (head, size) = (view.show(stage.face_of(day, lore.goats).at), size_for(lore.goats))
+  goats = view.body_of(day, lore.goats)
+  (head, size) = (goats.face, size_for(lore.goats))
   if edge_toward(head, size) is none { return none }
   knots = cloth_in(view, (edit hall) => stage.draw_goats(edit hall, day))
 
   // The margin leaves a length of string to be seen.
   kept_clear = taken + [(try Area.spanning(knots)).grown(30, 30)]
   in_sight = cloth_in(view, (edit hall) => stage.draw(edit hall, day, followed))
-  figure = figure_area(day, view, lore.goats)
+  figure = goats.area()
   obstacles = taken.filter(other => other != figure)
 
   // It gets the shortest string that nothing hides. Failing that, at least the knot should show.
@@ -118,11 +99,6 @@ fn cloth_in(view: Camera, draw: fn(edit Canvas)) -> List<Xy> {
   }
 
   places
-}
-
-// Nobody needs a ring to pick out the goats.
-pub fn Tag.ring(self) -> canvas.Circle? {
-  if @who == lore.goats { none } else { canvas.Circle { center: @head, radius: @radius } }
 }
 
 // How far the outside of the ring is from the middle of the head.
