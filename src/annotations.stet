@@ -108,18 +108,12 @@ fn Arrow.kept_out_of(self, ring: canvas.Circle, day: Day, is_inward: Bool) -> Ar
   far = if canvas.distance(center, end) >= shortest {
     end
   } else {
-    toward(center, Body(day, other).face, shortest)
+    canvas.toward(center, Body(day, other).face, shortest)
   }
 
-  near = toward(center, far, outer)
+  near = canvas.toward(center, far, outer)
   (from, to) = if is_inward { (far, near) } else { (near, far) }
   Arrow { ..self, from, control: canvas.between(from, to, 0.5), to }
-}
-
-// Returns the point that's `length` from `from`, in the direction of `to`.
-fn toward(from: Xy, to: Xy, length: F64) -> Xy {
-  angle = (to.1 - from.1).atan2(to.0 - from.0)
-  (from.0 + length * angle.cos(), from.1 + length * angle.sin())
 }
 
 fn draw_arrows(edit pen: Canvas, day: Day, followed: Borrower? = none) {

@@ -254,6 +254,12 @@ pub fn between(from: Xy, to: Xy, part: F64) -> Xy {
   (from.0 + (to.0 - from.0) * part, from.1 + (to.1 - from.1) * part)
 }
 
+// Returns the point that's `length` from `from`, in the direction of `to`.
+pub fn toward(from: Xy, to: Xy, length: F64) -> Xy {
+  angle = (to.1 - from.1).atan2(to.0 - from.0)
+  (from.0 + length * angle.cos(), from.1 + length * angle.sin())
+}
+
 // Returns points on the curve that leaves `from` and reaches `to`, and is pulled toward `control`.
 pub fn curve(from: Xy, control: Xy, to: Xy, steps: Int) -> List<Xy> {
   List.filled_by(steps + 1, i => {

@@ -1,5 +1,6 @@
 // The hall's window while a borrower is followed.
 import ./annotations
+import ./bodies { Body }
 import ./borrower { Borrower }
 import ./camera { Camera }
 import ./canvas { Canvas, Xy }
@@ -73,7 +74,7 @@ fn Labels.new(day: Day, view: Camera, who: Borrower) -> Labels {
 
   // A tag on the raincoat is placed first and drawn last, so that no other covers its string.
   tied = if teachers.has(lore.goats) { Tag.on_raincoat(day, view, who, taken) } else { none }
-  if tied is some(tag) { taken.extend([tag.area, tag.string_area().grown(5, 0)]) }
+  if tied is some(tag) { taken.extend([tag.area, tag.steep_string_area()]) }
   for done, teacher in teachers {
     // Without this, the proof that every teacher is tagged takes a long search.
     invariant every past in teachers[..done] {
@@ -139,16 +140,17 @@ fn stamp_center(day: Day, view: Camera, own: Tag, arrows: [annotations.Arrow]) -
   usual = usual_stamp(view)
   if day.approvals is none { return usual }
 
-  // These are the teachers' tags as they'd hang if nothing were in the way.
-  teachers = teachers_of(own.who, arrows).map(teacher => Tag(view.body_of(day, teacher), []))
-  if teachers.all(tag => ceremony.gap_to_named_stamp(day, usual, tag.head) >= tag.outer_radius()) {
+  teachers = teachers_of(own.who, arrows).map(teacher => view.body_of(day, teacher))
+  if teachers.all(
+    teacher => ceremony.gap_to_named_stamp(day, usual, teacher.face) >= head_room(teacher)
+  ) {
     return usual
   }
 
   // It spares their bodies, their tags and the arrows too, if it can.
   needed = [caption_area, own.area, own.string_area(), view.body_of(day, own.who).extent()]
-    + teachers.map(tag => tag.ring_area())
-  wished = teachers.flat_map(tag => [view.body_of(day, tag.who).area(), tag.area])
+    + teachers.map(teacher => head_area(teacher))
+  wished = teachers.flat_map(teacher => [teacher.area(), tags.place_beside(teacher, [])])
     + arrows.filter_map(arrow => Area.spanning([
       view.show(arrow.from),
       view.show(arrow.control),
@@ -158,6 +160,14 @@ fn stamp_center(day: Day, view: Camera, own: Tag, arrows: [annotations.Arrow]) -
   spot = layout.nearest_free(wanted, layout.window, needed + wished)
     else layout.nearest_free(wanted, layout.window, needed)
   spot?.center() else usual
+}
+
+// How far the outside of a ring would be from the middle of this head.
+fn head_room(teacher: Body) -> F64 { teacher.head().radius + ink.string_width / 2 }
+
+// The margin makes up for an area's rounding to whole pixels.
+fn head_area(teacher: Body) -> Area {
+  Area.around(teacher.face, (2 * head_room(teacher), 2 * head_room(teacher))).grown(2, 2)
 }
 
 fn caption(edit pen: Canvas, day: Day, who: Borrower) {

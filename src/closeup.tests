@@ -1,6 +1,6 @@
 import math { tau }
 import ./bodies { Body }
-import ./canvas { Placement }
+import ./canvas { Circle, Placement }
 import ./card
 import ./crowd
 import ./reading { Stamp, frame_following, points_in, says, stands }
@@ -115,14 +115,28 @@ fn is_readable(frame: Canvas, tag: Tag) -> Bool {
 
 fn labels_for(day: Day, who: Int) -> Labels { Labels(day, Camera.on(day, who), who) }
 
+// Returns the head that a tag's string leads to, or none if it's tied to the raincoat.
+fn head_for(tag: Tag) -> Circle? {
+  match tag.tie {
+    :ring(head) | :head(head) => head
+    :knot(_) => none
+  }
+}
+
+fn ring_on(tag: Tag) -> Circle {
+  :ring(ring) = tag.tie else panic("an applicant's tag has a ring")
+  ring
+}
+
 fn check_own_tag(day: Day, who: Int) {
   (frame, tag) = (frame_following(day, who), labels_for(day, who).own)
   expect is_readable(frame, tag)
   expect frame.color_at((F64(tag.area.left) + 8, tag.area.center().1)) == ink.orange
   if who == 0 { return }
+  Circle { center, radius } = ring_on(tag)
   for eighth in 0..8 {
     angle = tau * F64(eighth) / 8
-    on_ring = (tag.head.0 + tag.radius * angle.cos(), tag.head.1 + tag.radius * angle.sin())
+    on_ring = (center.0 + radius * angle.cos(), center.1 + radius * angle.sin())
     expect frame.color_at(on_ring) == ink.orange
   }
 }
@@ -152,14 +166,15 @@ test "each tag is level with its owner's head and beside it, and rings nobody el
       fixtures(day, usual_stamp(view)) + [view.body_of(day, who).area()],
     )
     (x, y) = tag.area.center()
-    gap = (x - tag.head.0).abs() - tag.area.size().0 / 2
-    expect y.is_near(tag.head.1, 1) and tag.radius < gap < 500 * stand.scale
+    head = head_for(tag) else panic("it hangs by their head")
+    gap = (x - head.center.0).abs() - tag.area.size().0 / 2
+    expect y.is_near(head.center.1, 1) and head.radius < gap < 500 * stand.scale
     if who == 0 { continue }
     for party in day.crowd.parties() {
       if not party.members.list().has(who) { continue }
       for member in party.members.list() {
         level = view.show(all[member].point(0, 148)).1
-        expect ((level - tag.head.1).abs() < tag.radius) == (member == who)
+        expect ((level - head.center.1).abs() < head.radius) == (member == who)
       }
     }
   }
@@ -243,19 +258,20 @@ fn check_labels(day: Day, who: Int) -> Int {
   var out_of_view = 0
   for i, tag in labels.teachers {
     (x, y) = view.show(Body(day, tag.who).face)
-    expect tag.head == (x, y)
-    if 276 <= x <= 1643.9 and 84 <= y <= 939.9 { continue }
-    out_of_view += 1
-    if tag.knot is some(knot) {
-      expect tag.who == 0 and 276 < knot.0 < 1643 and 84 < knot.1 < 939
+    is_in_view = 276 <= x <= 1643.9 and 84 <= y <= 939.9
+    if not is_in_view { out_of_view += 1 }
+    if tag.tie is :knot(knot) {
+      expect tag.who == 0 and not is_in_view and 276 < knot.0 < 1643 and 84 < knot.1 < 939
       continue
     }
 
+    expect head_for(tag)?.center == (x, y)
+    if is_in_view { continue }
     edge = edge_for(tag.area, (x, y))
     taken = fixtures(day, labels.stamp)
       + areas[..i + 1]
       + labels.teachers
-        .filter(each => each.knot is not none)
+        .filter(each => each.tie is :knot(_))
         .flat_map(each => [each.area, each.string_area().grown(5, 0)])
       + [labels.own.string_area()]
       + ([who] + due).map(owner => view.body_of(day, owner).area())
@@ -440,11 +456,11 @@ test "a teacher's head and ring show, though they're where the stamp usually lan
   (frame, hall) = (frame_following(day, 107), bare_hall(day, Camera.on(day, 107), 107))
   [tag] = labels_for(day, 107).teachers else panic("there's one teacher")
   expect tag.who == 165 and is_readable(frame, tag)
+  Circle { center: (x, y), radius } = ring_on(tag)
   for step in 0..16 {
     (across, down) = ((tau * F64(step) / 16).cos(), (tau * F64(step) / 16).sin())
-    expect frame.color_at((tag.head.0 + tag.radius * across, tag.head.1 + tag.radius * down))
-      == ink.white
-    on_head = (tag.head.0 + 8 * across, tag.head.1 + 8 * down)
+    expect frame.color_at((x + radius * across, y + radius * down)) == ink.white
+    on_head = (x + 8 * across, y + 8 * down)
     expect frame.color_at(on_head) == hall.color_at(on_head)
   }
 
@@ -452,13 +468,14 @@ test "a teacher's head and ring show, though they're where the stamp usually lan
   expect mark.says(frame, "Refused", 4, 42, ink.red) and check_stamps(day) > 0
 }
 
-// Whether a stamp that's drawn here inks any pixel within `reach` of a tagged head.
-fn is_inked(day: Day, stamp: Xy, tag: Tag, reach: F64) -> Bool {
+// Whether a stamp that's drawn here inks any pixel within `margin` of a head.
+fn is_inked(day: Day, stamp: Xy, head: Circle, margin: F64) -> Bool {
+  Circle { center, radius } = head
   var pen = Canvas.new(140, 140, 1)
   pen.rectangle((0, 0), (140, 140), ink.sky)
-  ceremony.named_stamp(edit pen, day, 0, (stamp.0 - tag.head.0 + 70, stamp.1 - tag.head.1 + 70))
+  ceremony.named_stamp(edit pen, day, 0, (stamp.0 - center.0 + 70, stamp.1 - center.1 + 70))
   points_in((0, 0), (140, 140))
-    .any(((x, y)) => (x - 70).hypot(y - 70) < reach and pen.color_at((x, y)) != ink.sky)
+    .any(((x, y)) => (x - 70).hypot(y - 70) < radius + margin and pen.color_at((x, y)) != ink.sky)
 }
 
 // Checks the stamp of everyone who has a teacher. Returns how many have moved.
@@ -471,9 +488,11 @@ fn check_stamps(day: Day) -> Int {
     usual: Xy = (if view.center.0 <= 960 { 522 } else { 1398 }, 250)
 
     // A ring's ink reaches five pixels beyond its radius. The next pixel could go either way.
-    expect labels.teachers.all(tag => not is_inked(day, stamp, tag, tag.radius + 4))
+    expect labels.teachers.all(
+      tag => not is_inked(day, stamp, view.body_of(day, tag.who).head(), 4)
+    )
     if stamp == usual { return false }
-    expect labels.teachers.any(tag => is_inked(day, usual, tag, tag.radius + 6))
+    expect labels.teachers.any(tag => head_for(tag) is some(head) and is_inked(day, usual, head, 6))
 
     (area, (low, high)) = (Area.around(stamp, largest_stamp), all[who].extent(who))
     expect layout.window.holds(area) and area.is_clear_of(caption_area)
@@ -503,7 +522,7 @@ test "the stamp covers no teacher's head or ring, and moves only if it would hav
 // Checks that the inside of an applicant's ring is just as it would be with no arrows or numbers.
 fn check_face(day: Day, who: Borrower) {
   (view, labels) = (Camera.on(day, who), labels_for(day, who))
-  ((x, y), inside) = (labels.own.head, labels.own.radius - 6)
+  Circle { center: (x, y), radius } = ring_on(labels.own)
   idle = List.filled_by(271, i => i).first_where(other => arrows_due(day, other).is_empty())
     else panic("someone has no arrow")
 
@@ -520,7 +539,7 @@ fn check_face(day: Day, who: Borrower) {
   })
 
   for point in points_in((0, 0), (80, 80)) {
-    if (point.0 - 40).hypot(point.1 - 40) < inside {
+    if (point.0 - 40).hypot(point.1 - 40) < radius - 6 {
       expect shown.color_at(point) == expected.color_at(point)
     }
   }
@@ -554,7 +573,7 @@ fn arrowhead_beyond(view: Camera, arrow: annotations.Arrow, center: Xy, reach: F
 // near whoever copied.
 fn check_arrowheads(day: Day, who: Borrower) {
   (view, arrows) = (Camera.on(day, who), annotations.arrows(day, who))
-  Tag { head, radius, .. } = Tag(view.body_of(day, who), [])
+  Circle { center: head, radius } = ring_on(Tag(view.body_of(day, who), []))
   usual =
     annotations.arrows(day, none).filter(arrow => arrow.teacher == who or arrow.learner == who)
   expect arrows.size == usual.size

@@ -3,7 +3,7 @@ import math { tau }
 import ./bodies { Body }
 import ./borrower { Borrower }
 import ./camera { Camera }
-import ./canvas { Canvas, Color, Xy }
+import ./canvas { Canvas, Circle, Color, Xy }
 import ./day { Day }
 import ./ink { string_width }
 import ./layout { Area }
@@ -15,9 +15,13 @@ import ./stage
 
 const letter_size = 22.0
 
-// `head` and `radius` are those of a circle on the card, around its owner's head. The string leads
-// there, unless it has a `knot` on the raincoat.
-pub data Tag { who: Borrower, area: Area, head: Xy, radius: F64, knot: Xy? = none }
+pub data Tag { who: Borrower, area: Area, tie: Tie }
+
+// How a tag's string ends.
+pub type Tie =
+  | ring(Circle)  // It makes a ring around an applicant's head.
+  | head(Circle)  // It stops at the top goat's head.
+  | knot(Xy)      // It's tied to the raincoat.
 
 fn text_for(who: Borrower) -> Text {
   if who == lore.goats { borrower.name(who) } else { "{who}" }
@@ -35,10 +39,10 @@ fn edge_toward(head: Xy, size: Xy) -> Area? {
   none
 }
 
-// Hangs a tag level with its owner's head, behind their back if there's room. If they're out of
-// view, it's at the edge of the window, unless that's full.
-pub fn Tag.new(owner: Body, taken: [Area]) -> Tag {
-  claim result.who == owner.who and layout.is_clear_if_it_can_be(result.area, taken)
+// Returns a place for a tag that's level with its owner's head and out of their reach, behind their
+// back if there's room. If they're out of view, it's at the edge of the window, unless that's full.
+pub fn place_beside(owner: Body, taken: [Area]) -> Area {
+  claim layout.is_clear_if_it_can_be(result, taken)
 
   (head, size) = (owner.face, size_for(owner.who))
   back = if owner.faces_left { 1.0 } else { -1.0 }
@@ -50,8 +54,26 @@ pub fn Tag.new(owner: Body, taken: [Area]) -> Tag {
   })
 
   (area, _) = if choices[0].1 <= choices[1].1 { choices[0] } else { choices[1] }
-  Tag { who: owner.who, area, head, radius: owner.head().radius }
+  area
 }
+
+// Hangs a tag by its owner's head.
+pub fn Tag.new(owner: Body, taken: [Area]) -> Tag {
+  claim result.who == owner.who and layout.is_clear_if_it_can_be(result.area, taken)
+
+  tie: Tie = if owner.ring() is some(ring) { :ring(ring) } else { :head(owner.head()) }
+  Tag { who: owner.who, area: place_beside(owner, taken), tie }
+}
+
+// What can be wrong with a tag on the raincoat. Each counts for more than all those after it.
+data Faults {
+  is_knot_hidden: Bool,
+  is_string_crossed: Bool,
+  string_length: F64,
+  squared_offset: Int,  // How far the middle of the tag is from the knot.
+}
+
+Faults is Ordered
 
 // Ties the gentleman's tag to his raincoat. Returns none unless that's in view and his head isn't.
 pub fn Tag.on_raincoat(day: Day, view: Camera, followed: Borrower, taken: [Area]) -> Tag? {
@@ -59,9 +81,8 @@ pub fn Tag.on_raincoat(day: Day, view: Camera, followed: Borrower, taken: [Area]
     tag.who == lore.goats and layout.is_clear_if_it_can_be(tag.area, taken)
   }
 
-  goats = view.body_of(day, lore.goats)
-  (head, size) = (goats.face, size_for(lore.goats))
-  if edge_toward(head, size) is none { return none }
+  (goats, size) = (view.body_of(day, lore.goats), size_for(lore.goats))
+  if edge_toward(goats.face, size) is none { return none }
   knots = cloth_in(view, (edit hall) => stage.draw_goats(edit hall, day))
 
   // The margin leaves a length of string to be seen.
@@ -70,14 +91,19 @@ pub fn Tag.on_raincoat(day: Day, view: Camera, followed: Borrower, taken: [Area]
   figure = goats.area()
   obstacles = taken.filter(other => other != figure)
 
-  // It gets the shortest string that nothing hides. Failing that, at least the knot should show.
   choices = knots.flat_map(knot => {
-    is_hidden = not in_sight.has(knot) or obstacles.any(other => other.gap_to(knot) == 0)
+    is_knot_hidden = not in_sight.has(knot) or obstacles.any(other => other.gap_to(knot) == 0)
     wanted = Area.around(knot, size)
     layout.free_places(wanted, layout.window, kept_clear).map(area => {
-      tag = Tag { who: lore.goats, area, head, radius: 0, knot }
-      is_crossed = obstacles.any(other => not tag.string_area().is_clear_of(other))
-      (tag, (is_hidden, is_crossed, area.gap_to(knot), area.squared_distance(wanted)))
+      tag = Tag { who: lore.goats, area, tie: :knot(knot) }
+      faults = Faults {
+        is_knot_hidden,
+        is_string_crossed: obstacles.any(other => not tag.string_area().is_clear_of(other)),
+        string_length: area.gap_to(knot),
+        squared_offset: area.squared_distance(wanted),
+      }
+
+      (tag, faults)
     })
   })
 
@@ -101,25 +127,35 @@ fn cloth_in(view: Camera, draw: fn(edit Canvas)) -> List<Xy> {
   places
 }
 
-// How far the outside of the ring is from the middle of the head.
-pub fn Tag.outer_radius(self) -> F64 { @radius + string_width / 2 }
-
-pub fn Tag.ring_area(self) -> Area {
-  Area.around(@head, (2 * @outer_radius(), 2 * @outer_radius())).grown(2, 2)
-}
-
+// Returns the area of a string that runs more or less level, as one to a head does.
 pub fn Tag.string_area(self) -> Area {
-  (from, to) = (@area.center(), @knot else @head)
+  from = @area.center()
+  to = match @tie {
+    :ring(head) | :head(head) => head.center
+    :knot(knot) => knot
+  }
+
   size = ((from.0 - to.0).abs(), (from.1 - to.1).abs() + string_width)
   Area.around(canvas.between(from, to, 0.5), size)
 }
 
-// Draws the string, and the ring that it's tied to if there is one.
+// A string to the raincoat may run straight up, so this allows for its width at the sides too.
+pub fn Tag.steep_string_area(self) -> Area {
+  @string_area().grown(canvas.whole(string_width / 2), 0)
+}
+
+// Draws the string, and the ring that it's tied in if there is one.
 pub fn Tag.draw_string(self, edit pen: Canvas, color: Color) {
   from = @area.center()
-  angle = (from.1 - @head.1).atan2(from.0 - @head.0)
-  ring = pen.arc(@head, (@radius, @radius), angle, angle + tau)
-  path: List<Xy> = if @who == lore.goats { [from, @knot else ring[0]] } else { [from] + ring }
+  path: List<Xy> = match @tie {
+    :ring(Circle { center, radius }) => {
+      angle = (from.1 - center.1).atan2(from.0 - center.0)
+      [from] + pen.arc(center, (radius, radius), angle, angle + tau)
+    }
+    :head(Circle { center, radius }) => [from, canvas.toward(center, from, radius)]
+    :knot(knot) => [from, knot]
+  }
+
   pen.line(path, string_width, ink.navy)
   pen.line(path, 6, color)
 }
