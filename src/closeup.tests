@@ -1,9 +1,16 @@
 import math { tau }
+import ./annotations
 import ./bodies { Body }
-import ./canvas { Circle, Placement }
+import ./canvas { Circle, Placement, Xy }
 import ./card
+import ./clock
 import ./crowd
+import ./labels { fixtures }
+import ./layout { Area }
+import ./numbers { Number }
 import ./reading { Stamp, frame_following, points_in, says, stands }
+import ./stamps
+import ./tags { Tag }
 
 fn name_of(who: Int) -> Text {
   if who == 0 { "The gentleman" } else { "Applicant {who}" }
@@ -81,16 +88,16 @@ test "in its usual place, the stamp is whole, and clear of the caption, the mana
   set_time_limit(120s)
   var day = Day.until(each(3, 11), clock.closing)
   manager = inked_box((edit pen) => ceremony.manager(edit pen, day))
-  label = inked_box((edit pen) => caption(edit pen, day, 0))
+  label = inked_box((edit pen) => caption.draw(edit pen, day, 0))
 
   // The stamp is at its largest as it first appears.
-  stamps = [522.0, 1398.0][..].map(x => {
+  boxes = [522.0, 1398.0][..].map(x => {
     inked_box((edit pen) => ceremony.named_stamp(edit pen, day, 0, (x, 250)))
   })
 
-  for stamp in stamps {
+  for stamp in boxes {
     (low, high) = stamp
-    kept = Area.around((if low.0 < 960 { 522 } else { 1398 }, 250), largest_stamp)
+    kept = stamps.area_at((if low.0 < 960 { 522 } else { 1398 }, 250))
     expect kept.holds(Area.around(canvas.between(low, high, 0.5), (high.0 - low.0, high.1 - low.1)))
     expect low.0 > 276 and low.1 > 84 and high.0 < 1643 and are_apart(stamp, label)
   }
@@ -98,7 +105,7 @@ test "in its usual place, the stamp is whole, and clear of the caption, the mana
   while day.tick < clock.last {
     for who, stand in stands(day) {
       view = Camera.on(day, who)
-      stamp = stamps[Int(usual_stamp(view).0 == 1398)]
+      stamp = boxes[Int(stamps.usual_center(view).0 == 1398)]
       for (low, high) in [stand.extent(who), manager] {
         expect are_apart(stamp, (view.show(low), view.show(high)))
       }
@@ -163,7 +170,7 @@ test "each tag is level with its owner's head and beside it, and rings nobody el
     view = Camera.on(day, who)
     tag = Tag(
       view.body_of(day, who),
-      fixtures(day, usual_stamp(view)) + [view.body_of(day, who).area()],
+      fixtures(day, stamps.usual_center(view)) + [view.body_of(day, who).area()],
     )
     (x, y) = tag.area.center()
     head = head_for(tag) else panic("it hangs by their head")
@@ -494,8 +501,8 @@ fn check_stamps(day: Day) -> Int {
     if stamp == usual { return false }
     expect labels.teachers.any(tag => head_for(tag) is some(head) and is_inked(day, usual, head, 6))
 
-    (area, (low, high)) = (Area.around(stamp, largest_stamp), all[who].extent(who))
-    expect layout.window.holds(area) and area.is_clear_of(caption_area)
+    (area, (low, high)) = (stamps.area_at(stamp), all[who].extent(who))
+    expect layout.window.holds(area) and area.is_clear_of(caption.area)
     expect are_apart(
       ((F64(area.left), F64(area.top)), (F64(area.right), F64(area.bottom))),
       (view.show(low), view.show(high)),
