@@ -142,9 +142,10 @@ aren't ruled out, but none is known. `stet prove --list-claims` prints the exact
   has every required habit but not that one.
 - A file has the borrower's real habits, with the time and source of each, and the right steps as lacking
   or eccentric. Its decision is the manager's, and is approval exactly when it counts nobody as closer.
-- The card never chooses a wrong verdict for the stamp, a wrong picture, caption or check for a panel, or
-  a pose that the others don't see. Each arrow stands for an imitation in the last eight ticks. Each arrow
-  to a followed borrower has a tag for its teacher, and nobody else is tagged as one.
+- The card never chooses the wrong verdict for the stamp, the wrong picture or caption for a panel, or a
+  pose that the others in the hall don't see. No panel is checked for a habit that the borrower lacks.
+- Each arrow of imitation stands for a habit that was copied in the last eight ticks. Each arrow to a
+  followed borrower has a tag for its teacher, and nobody else is tagged as one.
 - A tag or a number is clear of all that it was told to avoid, unless no place in the window is.
 
 ## What's only tested
